@@ -1,0 +1,29 @@
+// What the scenes share. They run the real server on a simulated network, disk and clock.
+import server/scenarios { TestClient, anonymous, as_user }
+import ./main
+
+pub fn with_server(scenario: fn()) { scenarios.run(main.main, scenario) }
+
+pub fn sign_up(name: Str) -> TestClient {
+  as_user(name).with_login(anonymous().post("/join", "name={name}&password={name}+password", :form))
+}
+
+pub fn log_in(name: Str) -> TestClient {
+  as_user(name)
+    .with_login(anonymous().post("/login", "name={name}&password={name}+password", :form))
+}
+
+// A venue's JSON, with a speaker on the horizon at each azimuth, and a bare output for each none.
+pub fn venue_json(name: Str, azimuths: [Int?]) -> Text {
+  outputs = azimuths.map(azimuth => match azimuth {
+    some(degrees) => "\{\"name\":\"at {degrees}\",\"azimuth\":{degrees}}"
+    none => "null"
+  })
+
+  "\{\"name\":\"{name}\",\"outputs\":[{outputs.join(",")}]}"
+}
+
+// Registers a venue, and returns its id.
+pub fn add_venue(technician: TestClient, azimuths: [Int?]) -> Text {
+  technician.post("/venues", venue_json("Hall of {technician.name}", azimuths)).text_at("id")
+}

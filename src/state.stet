@@ -1,0 +1,48 @@
+// The stored data, and the rules that every change to it has to pass.
+import server/saved_state { Tx }
+import server/store
+import ./venue { Venue }
+
+const max_venues_per_member = 200
+
+// Every member may see every venue, so these rows aren't private.
+pub data VenueRow { technician: Text, venue: Venue }
+
+pub data VenueIndexes { technician: store.Index<Text> }
+
+pub VenueIndexes is store.Indexes<Text, VenueRow> {
+  fn add_keys(edit self, _id: Text, row: VenueRow) { @technician.add(row.technician) }
+}
+
+pub type State {
+  pub venues: store.Table<Text, VenueRow, store.InMemory, VenueIndexes> = store.Table(),
+}
+
+pub State is store.Tables
+
+pub const database = saved_state.Database<State>.new()
+
+// Deletes what a removed member owned. The library calls it as that member.
+pub fn State.remove_member(edit self, edit tx: Tx, _member_id: Str) {
+  State { venues: _ } = self  // A new table won't compile until it's listed here.
+  for id in @venues.all_with_key(it => it.technician, tx.user_id).keys() { @venues.remove(id) }
+}
+
+pub State is saved_state.Stored {
+  keeps_members = true
+
+  // This runs after every change, whichever route made it. If a rule is broken, nothing is saved.
+  fn rules(before: State, after: State, edit tx: Tx) {
+    State { venues } = after  // A new table won't compile until it's listed here.
+
+    only_own_venues = venues.all_old_rows(before.venues, row => row.technician == tx.user_id)
+      and venues.all_new_values(before.venues, row => row.technician, id => id == tx.user_id)
+    tx.guard_rule("only its technician can change a venue", only_own_venues)
+
+    tx.guard_rule(
+      "a member has at most 200 venues",
+      venues.count_by(it => it.technician, tx.user_id) <= max_venues_per_member,
+      message: "You have too many venues.",
+    )
+  }
+}

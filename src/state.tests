@@ -1,0 +1,35 @@
+// These tests break each rule in `State.rules` on purpose. The routes never do, so nothing else
+// would notice if a rule were weakened or removed.
+
+// Returns whether the rules let `user_id` make this edit to what Ann has saved.
+fn is_allowed(user_id: Str, make_edit: fn(edit State)) -> Bool {
+  var before = State {}
+  put_venue(edit before, "hall", "ann")
+  var after = copy before, tx = saved_state.fake_tx(user_id, Moment.epoch())
+  make_edit(edit after)
+  saved_state.run_rules(before, after, edit tx)
+  tx.broken_rule is none
+}
+
+fn put_venue(edit state: State, id: Str, technician: Str) {
+  state.venues.put(id, VenueRow { technician, venue: Venue { name: "Hall", outputs: [none] } })
+}
+
+test "only its technician can change a venue" {
+  expect is_allowed("ann", state => state.venues.remove("hall"))
+  expect not is_allowed("bo", state => state.venues.remove("hall"))
+  expect not is_allowed("bo", state => put_venue(edit state, "hall", "bo"))
+  expect not is_allowed("bo", state => put_venue(edit state, "cellar", "ann"))
+}
+
+test "a member has at most 200 venues" {
+  expect is_allowed("ann", state => for i in 1..200 { put_venue(edit state, "{i}", "ann") })
+  expect not is_allowed("ann", state => for i in 1..201 { put_venue(edit state, "{i}", "ann") })
+}
+
+test "what a removed member owned is deleted, and nothing else is" {
+  var state = State {}, tx = saved_state.fake_tx("ann", Moment.epoch())
+  for member in ["ann", "bo"] { put_venue(edit state, member, member) }
+  state.remove_member(edit tx, "ann")
+  expect state.venues.all().keys() == ["bo"]
+}
