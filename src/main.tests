@@ -14,7 +14,11 @@ fn set_up_customer(name: Str) -> Customer {
 
 test "each route keeps members apart" {
   set_time_limit(5m)
-  access_test.run(with_server, set_up_customer)
+  access_test.run(with_server, set_up_customer, [
+    // Every member may see every venue.
+    :shared_reply("GET /venues"),
+    :shared_input("GET /venues/:id", "id"),
+  ])
 }
 
 // This sends thousands of generated requests, and fails if one breaks a rule in state.stet, causes

@@ -1,12 +1,21 @@
 // The routes by which technicians register their venues.
+import error
 import json { Json }
 import server/http { Created, Reply, Request, Response, SignedIn }
 import server/verbs { Verbs }
+import ./access
+import ./listing { Entry, Listing, Wanted }
 import ./state { database, VenueRow }
 import ./venue { Outputs, Venue }
 
 pub fn add_routes(edit router: http.Router<Text>) {
-  router.with(http.Options { max_body: 2 << 20 }, group => { group.write("POST /venues", create) })
+  router.read("GET /venues", list)
+  router.read("GET /venues/:id", show)
+  router.write("DELETE /venues/:id", delete)
+  router.with(http.Options { max_body: 2 << 20 }, group => {
+    group.write("POST /venues", create)
+    group.write("PUT /venues/:id", rewire)
+  })
 }
 
 data VenueResponse is Json { id: Text, name: Text, outputs: Outputs }
@@ -20,5 +29,33 @@ fn create(caller: SignedIn<Text>, request: Request, venue: Venue) -> Response {
     id = tx.new_id()
     state.venues.insert(id, VenueRow { technician: tx.user_id, venue })
     Created(describe(id, venue)).respond()
+  })
+}
+
+fn list(_: SignedIn<Text>, request: Request, wanted: Wanted) -> Listing {
+  database.read(request, state => {
+    rows = state.venues.all()
+    page = rows.page(wanted.from, wanted.limit, (id, row) => Entry { id, name: row.venue.name })
+    Listing { items: page.items, next: page.next }
+  })
+}
+
+fn show(_: SignedIn<Text>, request: Request, id: Str) -> VenueResponse {
+  database.read(request, state => describe(id, error.found(state.venues.get(id)).venue))
+}
+
+fn rewire(caller: SignedIn<Text>, request: Request, id: Str, venue: Venue) -> Response {
+  database.write(request, caller, (state, tx) => {
+    access.check_owns_venue(state, tx, id)
+    state.venues.put(id, VenueRow { technician: tx.user_id, venue })
+    http.json_of(200, describe(id, venue))
+  })
+}
+
+fn delete(caller: SignedIn<Text>, request: Request, id: Str) -> Response {
+  database.write(request, caller, (state, tx) => {
+    access.check_owns_venue(state, tx, id)
+    state.venues.remove(id)
+    http.empty(204)
   })
 }

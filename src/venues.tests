@@ -1,5 +1,5 @@
 import server/scenarios { anonymous }
-import ./helpers { sign_up, venue_json, with_server }
+import ./helpers { add_venue, sign_up, venue_json, with_server }
 
 with scenarios
 
@@ -25,5 +25,32 @@ test "a venue needs a member, 1 to 1,024 outputs and real directions" {
       body = `{"name":"Hall","outputs":[{"name":"A",` + direction + "}]}"
       expect tom.post("/venues", body).status() == 400
     }
+  })
+}
+
+test "any member sees a venue, and only its technician changes it" {
+  with_server(() => {
+    (tom, ann) = (sign_up("tom"), sign_up("ann"))
+    path = "/venues/{add_venue(tom, [0])}"
+    expect ann.put(path, venue_json("Mine", [0])).status() == 403
+    expect ann.delete(path).status() == 403
+    expect ann.get(path).text_at("name") == "Hall of tom"
+
+    expect tom.put(path, venue_json("Hall", [0, 180])).status() == 200
+    expect ann.get(path).int_at("outputs.size") == 2
+    expect tom.delete(path).status() == 204
+    expect ann.get(path).status() == 404
+  })
+}
+
+test "venues are listed a page at a time" {
+  with_server(() => {
+    tom = sign_up("tom")
+    ids = List.filled_by(3, _ => add_venue(tom, [0]))
+    first = tom.get("/venues?limit=2")
+    second = tom.get("/venues?limit=2&from={first.text_at("next")}")
+    expect [first.text_at("items.0.id"), first.text_at("items.1.id"), second.text_at("items.0.id")]
+      == ids
+    expect second.json_at("next") == "null"
   })
 }
