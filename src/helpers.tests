@@ -1,4 +1,5 @@
 // What the scenes share. They run the real server on a simulated network, disk and clock.
+import json
 import server/scenarios { TestClient, anonymous, as_user }
 import ./main
 
@@ -26,4 +27,13 @@ pub fn venue_json(name: Str, azimuths: [Int?]) -> Text {
 // Registers a venue, and returns its id.
 pub fn add_venue(technician: TestClient, azimuths: [Int?]) -> Text {
   technician.post("/venues", venue_json("Hall of {technician.name}", azimuths)).text_at("id")
+}
+
+// Starts a piece at 48 kHz, and returns its id.
+pub fn add_piece(composer: TestClient, sample_format: Str = "s16le") -> Text {
+  piece = json.object()
+    .put("title", "Rain by {composer.name}")
+    .put("sample_rate", 48_000)
+    .put("sample_format", sample_format)
+  composer.post("/pieces", piece.finish()).text_at("id")
 }

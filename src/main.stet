@@ -8,13 +8,20 @@ import server/auth
 import server/config
 import server/http
 import server/members
+import server/private_rows
 import server/saved_state
+import ./access
 import ./accounts
+import ./pieces
 import ./state { database }
 import ./venues
 
+// Only these functions can look inside a stored piece, and each claims whom it does that for.
+claim never uses private_rows.read_as except [access.read_piece, access.own_piece]
+
 fn add_routes(edit router: http.Router<Text>) {
   accounts.add_routes(edit router)
+  pieces.add_routes(edit router)
   venues.add_routes(edit router)
   router.health("/healthz", () => true)
 }

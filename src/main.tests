@@ -1,13 +1,15 @@
 // Tests that cover every route, and find new ones by themselves.
 import server/access_test { Customer }
 import server/request_search
-import server/scenarios { day, wait }
-import ./helpers { add_venue, log_in, sign_up, with_server }
+import server/scenarios { anonymous, day, wait }
+import server/two_worlds
+import ./helpers { add_piece, add_venue, log_in, sign_up, with_server }
 
 with scenarios
 
 fn set_up_customer(name: Str) -> Customer {
   (owner, spare) = (sign_up(name), log_in(name))
+  _ = add_piece(owner)
   _ = add_venue(owner, [30, none, -30])
   Customer { people: [owner], leavers: [(spare, spare.new_request("POST", "/logout", ""))] }
 }
@@ -25,6 +27,19 @@ test "each route keeps members apart" {
 // a panic or gets a 500.
 test "no sequence of requests breaks a rule" (seed: request_search.Seed) {
   request_search.run(with_server, seed, set_up_customer)
+}
+
+// This runs in two worlds, and Ann starts her piece in only one. Then Bo and a guest try every
+// route, and the test fails if they're sent anything different.
+test "nobody else can tell that Ann has a draft" {
+  two_worlds.run(with_server, worlds => {
+    (ann, bo) = (set_up_customer("ann").people[0], set_up_customer("bo").people[0])
+    _ = worlds.secretly(
+      owner: ann,
+      outsiders: [bo, anonymous()],
+      () => ann.post("/pieces", `{"title":"Secret","sample_rate":44100,"sample_format":"s24le"}`),
+    )
+  })
 }
 
 test "an old session needs the password to delete the account" {

@@ -1,8 +1,11 @@
 // The stored data, and the rules that every change to it has to pass.
+import server/private_rows { Private }
 import server/saved_state { Tx }
 import server/store
+import ./piece { Piece }
 import ./venue { Venue }
 
+const max_pieces_per_member = 1_000
 const max_venues_per_member = 200
 
 // Every member may see every venue, so these rows aren't private.
@@ -14,7 +17,15 @@ pub VenueIndexes is store.Indexes<Text, VenueRow> {
   fn add_keys(edit self, _id: Text, row: VenueRow) { @technician.add(row.technician) }
 }
 
+pub data PieceIndexes { composer: store.Index<Text> }
+
+pub PieceIndexes is store.Indexes<Text, Private<Piece>> {
+  fn add_keys(edit self, _id: Text, stored: Private<Piece>) { @composer.add(stored.owner) }
+}
+
 pub type State {
+  // A piece's owner is its composer. Handlers can only look inside one through access.stet.
+  pub pieces: store.Table<Text, Private<Piece>, store.InMemory, PieceIndexes> = store.Table(),
   pub venues: store.Table<Text, VenueRow, store.InMemory, VenueIndexes> = store.Table(),
 }
 
@@ -24,7 +35,8 @@ pub const database = saved_state.Database<State>.new()
 
 // Deletes what a removed member owned. The library calls it as that member.
 pub fn State.remove_member(edit self, edit tx: Tx, _member_id: Str) {
-  State { venues: _ } = self  // A new table won't compile until it's listed here.
+  State { pieces: _, venues: _ } = self  // A new table won't compile until it's listed here.
+  for id in @pieces.all_with_key(it => it.composer, tx.user_id).keys() { @pieces.remove(id) }
   for id in @venues.all_with_key(it => it.technician, tx.user_id).keys() { @venues.remove(id) }
 }
 
@@ -33,7 +45,17 @@ pub State is saved_state.Stored {
 
   // This runs after every change, whichever route made it. If a rule is broken, nothing is saved.
   fn rules(before: State, after: State, edit tx: Tx) {
-    State { venues } = after  // A new table won't compile until it's listed here.
+    State { pieces, venues } = after  // A new table won't compile until it's listed here.
+
+    only_own_pieces = pieces.all_old_rows(before.pieces, row => row.owner == tx.user_id)
+      and pieces.all_new_values(before.pieces, row => row.owner, id => id == tx.user_id)
+    tx.guard_rule("only its composer can change a piece", only_own_pieces)
+
+    tx.guard_rule(
+      "a member has at most 1,000 pieces",
+      pieces.count_by(it => it.composer, tx.user_id) <= max_pieces_per_member,
+      message: "You have too many pieces.",
+    )
 
     only_own_venues = venues.all_old_rows(before.venues, row => row.technician == tx.user_id)
       and venues.all_new_values(before.venues, row => row.technician, id => id == tx.user_id)

@@ -1,0 +1,59 @@
+// The routes by which composers keep their pieces.
+import json { Json }
+import server/http { Created, Reply, Request, Response, SignedIn }
+import server/private_rows { Private }
+import server/verbs { Verbs }
+import ./access
+import ./listing { Entry, Listing, Wanted }
+import ./piece { Piece, Title }
+import ./samples { SampleFormat, SampleRate }
+import ./state { database }
+
+pub fn add_routes(edit router: http.Router<Text>) {
+  router.read("GET /me/pieces", list_own)
+  router.read("GET /pieces/:id", show)
+  router.write("POST /pieces", create)
+  router.write("DELETE /pieces/:id", delete)
+}
+
+data PieceResponse is Json { id: Text, title: Text, sample_rate: Int, sample_format: SampleFormat }
+
+fn describe(id: Str, piece: Piece) -> PieceResponse {
+  Piece { title, sample_rate, sample_format } = piece
+  PieceResponse { id, title, sample_rate, sample_format }
+}
+
+data NewPiece is Json { title: Title, sample_rate: SampleRate, sample_format: SampleFormat }
+
+fn create(caller: SignedIn<Text>, request: Request, new: NewPiece) -> Response {
+  NewPiece { title, sample_rate, sample_format } = new
+  piece = Piece { title, sample_rate, sample_format }
+  database.write(request, caller, (state, tx) => {
+    id = tx.new_id()
+    state.pieces.insert(id, Private(tx.user_id, piece))
+    Created(describe(id, piece)).respond()
+  })
+}
+
+fn list_own(caller: SignedIn<Text>, request: Request, wanted: Wanted) -> Listing {
+  database.read(request, state => {
+    rows = state.pieces.all_with_key(it => it.composer, caller.id)
+    page = rows.page(wanted.from, wanted.limit, (id, stored) => {
+      Entry { id, name: (try access.read_piece(caller, stored)).title }
+    })
+
+    Listing { items: page.items, next: page.next }
+  })
+}
+
+fn show(caller: SignedIn<Text>, request: Request, id: Str) -> PieceResponse {
+  database.read(request, state => describe(id, access.visible_piece(state, caller, id)))
+}
+
+fn delete(caller: SignedIn<Text>, request: Request, id: Str) -> Response {
+  database.write(request, caller, (state, tx) => {
+    _ = access.own_piece(state, tx, id)
+    state.pieces.remove(id)
+    http.empty(204)
+  })
+}
