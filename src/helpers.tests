@@ -1,6 +1,6 @@
 // What the scenes share. They run the real server on a simulated network, disk and clock.
 import json
-import server/scenarios { TestClient, anonymous, as_user }
+import server/scenarios { Reply, TestClient, anonymous, as_user }
 import ./main
 
 pub fn with_server(scenario: fn()) { scenarios.run(main.main, scenario) }
@@ -36,4 +36,16 @@ pub fn add_piece(composer: TestClient, sample_format: Str = "s16le") -> Text {
     .put("sample_rate", 48_000)
     .put("sample_format", sample_format)
   composer.post("/pieces", piece.finish()).text_at("id")
+}
+
+pub fn upload(
+  composer: TestClient,
+  piece: Str,
+  name: Str,
+  azimuth: Int,
+  offset: Int,
+  samples: [u8],
+) -> Reply {
+  path = "/pieces/{piece}/channels/{name}?azimuth={azimuth}&offset={offset}"
+  composer.call_with_bytes("PUT", path, samples)
 }

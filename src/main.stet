@@ -4,6 +4,7 @@
 import cores
 import settings
 import system
+import server/attachments
 import server/auth
 import server/config
 import server/http
@@ -12,6 +13,7 @@ import server/private_rows
 import server/saved_state
 import ./access
 import ./accounts
+import ./channels
 import ./pieces
 import ./state { database }
 import ./venues
@@ -22,6 +24,7 @@ claim never uses private_rows.read_as except [access.read_piece, access.own_piec
 fn add_routes(edit router: http.Router<Text>) {
   accounts.add_routes(edit router)
   pieces.add_routes(edit router)
+  channels.add_routes(edit router)
   venues.add_routes(edit router)
   router.health("/healthz", () => true)
 }
@@ -43,7 +46,8 @@ fn main() {
 
   // Check the settings first, since opening the data may upgrade it, and that can't be undone.
   http_config.validate(host)
-  with saved_state.Store = database.open() {
+  files = attachments.Options { max_bytes_per_owner: 256 << 30 }
+  with saved_state.Store = database.open(saved_state.Options { files }) {
     // Up to four cores serve requests. They share what's provided above, and each has its own
     // copy of anything that's created inside this call.
     cores.each(config.core_count(port), _ => {

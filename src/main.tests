@@ -3,13 +3,14 @@ import server/access_test { Customer }
 import server/request_search
 import server/scenarios { anonymous, day, wait }
 import server/two_worlds
-import ./helpers { add_piece, add_venue, log_in, sign_up, with_server }
+import ./helpers { add_piece, add_venue, log_in, sign_up, upload, with_server }
 
 with scenarios
 
 fn set_up_customer(name: Str) -> Customer {
   (owner, spare) = (sign_up(name), log_in(name))
-  _ = add_piece(owner)
+  draft = add_piece(owner)
+  _ = upload(owner, draft, "{name}-left", 30, 0, name.repeat(2))
   _ = add_venue(owner, [30, none, -30])
   Customer { people: [owner], leavers: [(spare, spare.new_request("POST", "/logout", ""))] }
 }

@@ -1,6 +1,44 @@
 // A composer's piece. All of its channels share one sample rate and format.
-import ./samples { SampleFormat, SampleRate }
+import error
+import server/attachments
+import ./direction { Direction }
+import ./samples { Offset, SampleFormat, SampleRate }
+
+pub const max_channels = 256
 
 pub type Title = Text where 1 <= it.char_count() <= 200
+pub type ChannelName = Text where 1 <= it.char_count() <= 100
 
-pub data Piece { title: Title, sample_rate: SampleRate, sample_format: SampleFormat }
+pub data Channel { direction: Direction, offset: Offset, file: attachments.File }
+
+pub data Piece {
+  title: Title,
+  sample_rate: SampleRate,
+  sample_format: SampleFormat,
+  channels: Map<Text, Channel> = Map(),
+}
+
+pub fn Piece.sample_count(self, channel: Channel) -> Size {
+  channel.file.blob.size / @sample_format.width
+}
+
+pub fn Piece.check_room_for(self, name: Str) {
+  if @channels.size >= max_channels and not @channels.has(name) {
+    fail error.conflict("a piece has at most 256 channels", code: "too_many_channels")
+  }
+}
+
+// Adds a channel, or replaces the one that has this name.
+pub fn Piece.put_channel(edit self, name: Str, take channel: Channel) {
+  @check_room_for(name)
+  size = channel.file.blob.size
+  is_whole = size > 0 and size % @sample_format.width == 0
+  error.check(is_whole, "the body has to be one or more whole samples", code: "bad_samples")
+  @channels[name] = channel
+}
+
+// The other channels keep their order.
+pub fn Piece.remove_channel(edit self, name: Str) {
+  if not @channels.has(name) { fail error.not_found() }
+  @channels.retain((other, _) => other != name)
+}

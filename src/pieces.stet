@@ -5,7 +5,7 @@ import server/private_rows { Private }
 import server/verbs { Verbs }
 import ./access
 import ./listing { Entry, Listing, Wanted }
-import ./piece { Piece, Title }
+import ./piece { Channel, Piece, Title }
 import ./samples { SampleFormat, SampleRate }
 import ./state { database }
 
@@ -16,11 +16,38 @@ pub fn add_routes(edit router: http.Router<Text>) {
   router.write("DELETE /pieces/:id", delete)
 }
 
-data PieceResponse is Json { id: Text, title: Text, sample_rate: Int, sample_format: SampleFormat }
+pub data ChannelResponse is Json {
+  name: Text,
+  azimuth: F64,
+  elevation: F64,
+  offset: Int,
+  samples: Int,
+  sha256: Text,
+}
+
+data PieceResponse is Json {
+  id: Text,
+  title: Text,
+  sample_rate: Int,
+  sample_format: SampleFormat,
+  channels: List<ChannelResponse>,
+}
+
+pub fn describe_channel(piece: Piece, name: Str, channel: Channel) -> ChannelResponse {
+  ChannelResponse {
+    name,
+    azimuth: channel.direction.azimuth,
+    elevation: channel.direction.elevation,
+    offset: channel.offset,
+    samples: piece.sample_count(channel),
+    sha256: channel.file.sha256,
+  }
+}
 
 fn describe(id: Str, piece: Piece) -> PieceResponse {
-  Piece { title, sample_rate, sample_format } = piece
-  PieceResponse { id, title, sample_rate, sample_format }
+  Piece { title, sample_rate, sample_format, .. } = piece
+  channels = piece.channels.map((name, channel) => describe_channel(piece, name, channel))
+  PieceResponse { id, title, sample_rate, sample_format, channels }
 }
 
 data NewPiece is Json { title: Title, sample_rate: SampleRate, sample_format: SampleFormat }

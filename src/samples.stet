@@ -13,3 +13,9 @@ pub type Width = Int where 2 <= it <= 4
 
 // Samples a second.
 pub type SampleRate = Int where 1 <= it <= 768_000
+
+// How many samples of silence come before a channel's first. The limit is 36 hours at any rate.
+pub type Offset = Int where 0 <= it <= 100_000_000_000
+
+// This is over eight hours of 24-bit samples at 48 kHz.
+pub const max_channel_bytes = 4 << 30

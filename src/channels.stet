@@ -1,0 +1,73 @@
+// The routes for a piece's channels, each of which is one file of raw samples.
+import error
+import server/attachments
+import server/http { Request, SignedIn }
+import server/private_rows { Private }
+import server/rules
+import server/verbs { Verbs }
+import ./access
+import ./direction { Azimuth, Direction, Elevation }
+import ./piece { Channel, ChannelName }
+import ./pieces
+import ./samples { max_channel_bytes, Offset }
+import ./state { database }
+
+pub fn add_routes(edit router: http.Router<Text>) {
+  router.stream("GET /pieces/:id/channels/:name", download)
+  router.write("DELETE /pieces/:id/channels/:name", delete)
+  uploads = http.Options { max_body: max_channel_bytes, stream_body: true, time_limit: 8h }
+  router.with(uploads, group => group.write_stream("PUT /pieces/:id/channels/:name", store_channel))
+}
+
+// The offset has no default, so that misspelling it can't silently move a channel in time.
+data Placement is http.Query { azimuth: Azimuth, elevation: Elevation = 0.0, offset: Offset }
+
+fn store_channel(
+  caller: SignedIn<Text>,
+  edit out: http.Stream,
+  request: Request,
+  id: Str,
+  name: ChannelName,
+  placement: Placement,
+) {
+  Placement { azimuth, elevation, offset } = placement
+  attachments.receive(
+    request,
+    rules.caller(caller),
+    database.upload_folder(),
+    max_channel_bytes,
+    edit out,
+    database,
+    // This refuses before the body is read. It returns whose quota the file counts against.
+    (state, tx) => {
+      access.own_piece(state, tx, id).check_room_for(name)
+      tx.user_id
+    },
+    (state, tx, file) => {
+      var piece = access.own_piece(state, tx, id)
+      status: u16 = if piece.channels.has(name) { 200 } else { 201 }
+      channel = Channel { direction: Direction { azimuth, elevation }, offset, file }
+      piece.put_channel(name, channel)
+      state.pieces.put(id, Private(tx.user_id, piece))
+      http.json_of(status, pieces.describe_channel(piece, name, channel))
+    },
+  )
+}
+
+fn download(caller: SignedIn<Text>, edit out: http.Stream, request: Request, id: Str, name: Str) {
+  file = database.read(request, state => {
+    error.found(access.visible_piece(state, caller, id).channels.get(name)).file
+  })
+
+  folder = database.upload_folder()
+  attachments.send(request, folder, file, "application/octet-stream", "{name}.raw", edit out)
+}
+
+fn delete(caller: SignedIn<Text>, request: Request, id: Str, name: Str) -> http.Response {
+  database.write(request, caller, (state, tx) => {
+    var piece = access.own_piece(state, tx, id)
+    piece.remove_channel(name)
+    state.pieces.put(id, Private(tx.user_id, piece))
+    http.empty(204)
+  })
+}

@@ -1,0 +1,70 @@
+import codec
+import sha256
+import tasks
+import server/scenarios { power_loss, start }
+import ./helpers { add_piece, sign_up, upload, with_server }
+
+with scenarios
+
+test "a channel is kept as it was sent, and can be replaced and removed" {
+  with_server(() => {
+    ann = sign_up("ann")
+    piece = add_piece(ann, "s24le")
+    path = "/pieces/{piece}/channels/left"
+    samples: List<u8> = [0, 255, 128, 10, 13, 0]
+    expect ann.call_with_bytes("PUT", "{path}?azimuth=22.5&elevation=-10&offset=7", samples)
+        .status()
+      == 201
+    expect ann.get("/pieces/{piece}").json_at("channels.0")
+      == `{"name":"left","azimuth":22.5,"elevation":-10,"offset":7,"samples":2,"sha256":"`
+        + codec.hex(sha256.sha256(samples))
+        + `"}`
+    expect ann.get(path).bytes() == samples
+
+    expect upload(ann, piece, "left", 30, 0, "abc").status() == 200
+    expect ann.get(path).body == "abc"
+    expect ann.delete(path).status() == 204
+    expect ann.get(path).status() == 404 and ann.delete(path).status() == 404
+  })
+}
+
+test "an upload needs its composer, whole samples, a direction and an offset" {
+  with_server(() => {
+    ann = sign_up("ann")
+    piece = add_piece(ann, "s24le")
+    expect upload(sign_up("bo"), piece, "left", 0, 0, "abc").status() == 404
+    for samples in ["", "ab", "abcd"] {
+      expect upload(ann, piece, "left", 0, 0, samples).status() == 400
+    }
+
+    queries = [
+      "offset=0",
+      "azimuth=0",
+      "azimuth=NaN&offset=0",
+      "azimuth=0&elevation=91&offset=0",
+      "azimuth=0&offset=-1",
+      "azimuth=0&offset=0.5",
+      "azimuth=0&offset=100000000001",
+    ]
+    for query in queries {
+      expect ann.call_with_bytes("PUT", "/pieces/{piece}/channels/a?{query}", "abc").status() == 400
+    }
+
+    expect ann.get("/pieces/{piece}").int_at("channels.size") == 0
+  })
+}
+
+test "whatever fails during uploads at the same time, each acknowledged one is kept whole" {
+  set_time_limit(120s)
+  with_server(() => {
+    ann = sign_up("ann")
+    piece = add_piece(ann)
+    replies = simulate(() => tasks.map_index(3, i => upload(ann, piece, "{i}", 0, 0, "sample {i}")))
+    power_loss()
+    start([])
+    for i, reply in replies {
+      saved = ann.get("/pieces/{piece}/channels/{i}")
+      if reply.end is :status(201) or saved.status() != 404 { expect saved.body == "sample {i}" }
+    }
+  })
+}
