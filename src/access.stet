@@ -16,12 +16,14 @@ pub fn check_owns_venue(state: State, tx: Tx, id: Str) {
 
 // Returns none if the caller may not see this piece.
 pub fn read_piece(caller: SignedIn<Text>, stored: Private<Piece>) -> Piece? {
-  claim if result is not none { stored.owner == caller.id }
+  // Only its composer sees a piece that isn't published.
+  claim if result is some(piece) { piece.is_published or stored.owner == caller.id }
 
-  stored.read(private_rows.read_as(caller.id))
+  piece = try stored.read(private_rows.read_as(stored.owner))
+  if piece.is_published or stored.owner == caller.id { piece } else { none }
 }
 
-// Someone else's piece gets 404, as if it didn't exist.
+// Someone else's draft gets 404, as if it didn't exist.
 pub fn visible_piece(state: State, caller: SignedIn<Text>, id: Str) -> Piece {
   error.found(read_piece(caller, error.found(state.pieces.get(id))))
 }
@@ -31,5 +33,8 @@ pub fn own_piece(state: State, tx: Tx, id: Str) -> Piece {
   claim if succeeds { state.pieces.get(id)?.owner == tx.user_id }
 
   stored = error.found(state.pieces.get(id))
-  error.found(stored.read(private_rows.read_as(tx.user_id)))
+  piece = error.found(stored.read(private_rows.read_as(stored.owner)))
+  if stored.owner == tx.user_id { return piece }
+  if not piece.is_published { fail error.not_found() }
+  fail error.forbidden("only its composer can change a piece", code: "not_yours")
 }

@@ -40,7 +40,7 @@ fn store_channel(
     database,
     // This refuses before the body is read. It returns whose quota the file counts against.
     (state, tx) => {
-      access.own_piece(state, tx, id).check_room_for(name)
+      access.own_piece(state, tx, id).check_can_put(name)
       tx.user_id
     },
     (state, tx, file) => {

@@ -18,8 +18,12 @@ import ./pieces
 import ./state { database }
 import ./venues
 
-// Only these functions can look inside a stored piece, and each claims whom it does that for.
-claim never uses private_rows.read_as except [access.read_piece, access.own_piece]
+// Only these functions can look inside a stored piece. The first two claim whom they do that for.
+claim never uses private_rows.read_as except [
+  access.read_piece,
+  access.own_piece,
+  state.State.rules,
+]
 
 fn add_routes(edit router: http.Router<Text>) {
   accounts.add_routes(edit router)

@@ -21,6 +21,9 @@ test "each route keeps members apart" {
     // Every member may see every venue.
     :shared_reply("GET /venues"),
     :shared_input("GET /venues/:id", "id"),
+    // Publishing is how a composer shows a piece to them all.
+    :grants_access("POST /pieces/:id/publish"),
+    :shared_reply("GET /pieces"),
   ])
 }
 

@@ -16,13 +16,28 @@ pub data Piece {
   sample_rate: SampleRate,
   sample_format: SampleFormat,
   channels: Map<Text, Channel> = Map(),
+  // Until this is set, only the composer sees the piece, so nobody plays half of its channels.
+  is_published: Bool = false,
 }
 
 pub fn Piece.sample_count(self, channel: Channel) -> Size {
   channel.file.blob.size / @sample_format.width
 }
 
-pub fn Piece.check_room_for(self, name: Str) {
+pub fn Piece.check_has_channels(self) {
+  if @channels.is_empty() {
+    fail error.conflict("the piece has no channels", code: "no_channels")
+  }
+}
+
+fn Piece.check_is_draft(self) {
+  if @is_published {
+    fail error.conflict("withdraw the piece to change it", code: "published")
+  }
+}
+
+pub fn Piece.check_can_put(self, name: Str) {
+  @check_is_draft()
   if @channels.size >= max_channels and not @channels.has(name) {
     fail error.conflict("a piece has at most 256 channels", code: "too_many_channels")
   }
@@ -30,7 +45,7 @@ pub fn Piece.check_room_for(self, name: Str) {
 
 // Adds a channel, or replaces the one that has this name.
 pub fn Piece.put_channel(edit self, name: Str, take channel: Channel) {
-  @check_room_for(name)
+  @check_can_put(name)
   size = channel.file.blob.size
   is_whole = size > 0 and size % @sample_format.width == 0
   error.check(is_whole, "the body has to be one or more whole samples", code: "bad_samples")
@@ -39,6 +54,7 @@ pub fn Piece.put_channel(edit self, name: Str, take channel: Channel) {
 
 // The other channels keep their order.
 pub fn Piece.remove_channel(edit self, name: Str) {
+  @check_is_draft()
   if not @channels.has(name) { fail error.not_found() }
   @channels.retain((other, _) => other != name)
 }

@@ -1,5 +1,6 @@
+import tasks
 import server/scenarios
-import ./helpers { add_piece, sign_up, with_server }
+import ./helpers { add_piece, sign_up, upload, with_server }
 
 with scenarios
 
@@ -23,5 +24,50 @@ test "a piece needs a known format and a real sample rate" {
     for rest in [`0,"sample_format":"s16le"}`, `48000,"sample_format":"u8"}`, `48000}`] {
       expect ann.post("/pieces", `{"title":"Rain","sample_rate":` + rest).status() == 400
     }
+  })
+}
+
+test "every member sees a published piece, and nobody changes it until it's withdrawn" {
+  with_server(() => {
+    (ann, bo) = (sign_up("ann"), sign_up("bo"))
+    id = add_piece(ann)
+    expect ann.post("/pieces/{id}/publish", "").status() == 409
+    _ = upload(ann, id, "left", 30, 0, "ab")
+    expect bo.get("/pieces").int_at("items.size") == 0
+
+    expect ann.post("/pieces/{id}/publish", "").status() == 204
+    expect bo.get("/pieces").text_at("items.0.id") == id
+    expect bo.get("/pieces/{id}/channels/left").body == "ab"
+    for (member, status) in [(ann, 409), (bo, 403)] {
+      expect upload(member, id, "left", 30, 0, "cd").status() == status
+      expect member.delete("/pieces/{id}/channels/left").status() == status
+    }
+
+    expect bo.post("/pieces/{id}/withdraw", "").status() == 403
+    expect bo.delete("/pieces/{id}").status() == 403
+
+    expect ann.post("/pieces/{id}/withdraw", "").status() == 204
+    expect bo.get("/pieces/{id}/channels/left").status() == 404
+    expect upload(ann, id, "left", 30, 0, "cd").status() == 200
+  })
+}
+
+test "an upload that races with publishing is either refused or in the piece from the start" {
+  with_server(() => {
+    (ann, bo) = (sign_up("ann"), sign_up("bo"))
+    id = add_piece(ann)
+    _ = upload(ann, id, "left", 30, 0, "ab")
+    (uploaded, first_seen) = simulate(only: [], () => {
+      tasks.all(
+        () => upload(ann, id, "right", -30, 0, "cd").status(),
+        () => {
+          _ = ann.post("/pieces/{id}/publish", "")
+          bo.get("/pieces/{id}").int_at("channels.size")
+        },
+      )
+    })
+
+    expect (uploaded, first_seen) is (201, 2) | (409, 1)
+    expect bo.get("/pieces/{id}").int_at("channels.size") == first_seen
   })
 }

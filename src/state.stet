@@ -17,10 +17,14 @@ pub VenueIndexes is store.Indexes<Text, VenueRow> {
   fn add_keys(edit self, _id: Text, row: VenueRow) { @technician.add(row.technician) }
 }
 
-pub data PieceIndexes { composer: store.Index<Text> }
+pub data PieceIndexes { composer: store.Index<Text>, published_title: store.Index<Text> }
 
 pub PieceIndexes is store.Indexes<Text, Private<Piece>> {
-  fn add_keys(edit self, _id: Text, stored: Private<Piece>) { @composer.add(stored.owner) }
+  fn add_keys(edit self, _id: Text, stored: Private<Piece>) {
+    @composer.add(stored.owner)
+    piece = stored.read_for_index(@published_title)
+    if piece.is_published { @published_title.add(piece.title) }
+  }
 }
 
 pub type State {
@@ -51,6 +55,15 @@ pub State is saved_state.Stored {
     only_own_pieces = pieces.all_old_rows(before.pieces, row => row.owner == tx.user_id)
       and pieces.all_new_values(before.pieces, row => row.owner, id => id == tx.user_id)
     tx.guard_rule("only its composer can change a piece", only_own_pieces)
+
+    published_is_fixed = pieces.all_changes(before.pieces, (_, old_row, new_row) => {
+      composer = private_rows.read_as(tx.user_id)
+      was = old_row?.read(composer) else return true
+      now = new_row?.read(composer) else return true
+      not was.is_published or was == Piece { ..now, is_published: true }
+    })
+
+    tx.guard_rule("a published piece can only be withdrawn or deleted", published_is_fixed)
 
     tx.guard_rule(
       "a member has at most 1,000 pieces",

@@ -5,6 +5,7 @@
 fn is_allowed(user_id: Str, make_edit: fn(edit State)) -> Bool {
   var before = State {}
   put_piece(edit before, "draft", "ann")
+  before.pieces.put("premiere", Private("ann", Piece { ..rain(), is_published: true }))
   put_venue(edit before, "hall", "ann")
   var after = copy before, tx = saved_state.fake_tx(user_id, Moment.epoch())
   make_edit(edit after)
@@ -16,9 +17,12 @@ fn put_venue(edit state: State, id: Str, technician: Str) {
   state.venues.put(id, VenueRow { technician, venue: Venue { name: "Hall", outputs: [none] } })
 }
 
+fn rain() -> Piece {
+  Piece { title: "Rain", sample_rate: 48_000, sample_format: :s16le }
+}
+
 fn put_piece(edit state: State, id: Str, composer: Str) {
-  piece = Piece { title: "Rain", sample_rate: 48_000, sample_format: :s16le }
-  state.pieces.put(id, Private(composer, piece))
+  state.pieces.put(id, Private(composer, rain()))
 }
 
 test "only its composer can change a piece" {
@@ -28,9 +32,17 @@ test "only its composer can change a piece" {
   expect not is_allowed("bo", state => put_piece(edit state, "forgery", "ann"))
 }
 
+test "a published piece can only be withdrawn or deleted" {
+  faster = Private("ann", Piece { ..rain(), sample_rate: 96_000, is_published: each(false, true) })
+  expect is_allowed("ann", state => state.pieces.put("draft", faster))
+  expect not is_allowed("ann", state => state.pieces.put("premiere", faster))
+  expect is_allowed("ann", state => put_piece(edit state, "premiere", "ann"))
+  expect is_allowed("ann", state => state.pieces.remove("premiere"))
+}
+
 test "a member has at most 1,000 pieces" {
-  expect is_allowed("ann", state => for i in 1..1_000 { put_piece(edit state, "{i}", "ann") })
-  expect not is_allowed("ann", state => for i in 1..1_001 { put_piece(edit state, "{i}", "ann") })
+  expect is_allowed("ann", state => for i in 2..1_000 { put_piece(edit state, "{i}", "ann") })
+  expect not is_allowed("ann", state => for i in 2..1_001 { put_piece(edit state, "{i}", "ann") })
 }
 
 test "only its technician can change a venue" {
