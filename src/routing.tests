@@ -1,0 +1,55 @@
+fn at(azimuth: Int) -> Direction { Direction { azimuth: F64(azimuth), elevation: 0.0 } }
+
+fn route_on_ring(intended: [Int], outputs: [Int?]) -> List<Size?>? {
+  route(intended.map(at), outputs.map(output => output.map(at)))
+}
+
+test "channels follow their directions, whatever the output order" {
+  expect route_on_ring([30, -30], [-45, none, 180, 45]) == [1, none, none, 0]
+  expect route_on_ring([175], [120, -170]) == [none, 0]
+}
+
+test "two channels with one direction get a speaker each" {
+  expect route_on_ring([0, 0], [10, 180, -20]) == [0, none, 1]
+}
+
+test "an output with no speaker doesn't make a venue suitable" {
+  expect route_on_ring([30, -30], [0, none, none]) is none
+}
+
+// The least total for these channels, found by trying every free speaker for each.
+fn least_total(intended: [Direction], edit free: List<Direction?>) -> Int? {
+  channel = intended.first() else return 0
+  var totals = List<Int>()
+  for output in 0..free.size {
+    speaker = free[output].take() else continue
+    if least_total(intended[1..], edit free) is some(rest) {
+      totals.push(rest + channel.point().angle_to(speaker.point()))
+    }
+
+    free[output] = speaker
+  }
+
+  totals.min()
+}
+
+type FewChannels = List<Direction> where it.size <= 5
+type FewOutputs = List<Direction?> where it.size <= 7
+
+test "no other routing changes the directions less" (intended: FewChannels, outputs: FewOutputs) {
+  var free: List<Direction?> = copy outputs
+  least = least_total(intended, edit free)
+  played = route(intended, outputs) else {
+    expect least is none
+    return
+  }
+
+  var total = 0
+  for output, playing in played {
+    if (playing, outputs[output]) is (some(channel), some(speaker)) {
+      total += intended[channel].point().angle_to(speaker.point())
+    }
+  }
+
+  expect total == least
+}
