@@ -51,6 +51,7 @@ pub fn assign(costs: Costs, speaker_count: Size) -> List<Size>? {
 
   for _ in costs { market.add_next_channel(costs) }
 
+  market.even_out(costs)
   Market { speakers, prices, .. } = take market
   if not is_settled(costs, speakers, prices) { panic("the assignment isn't the cheapest") }
   prove every other: List<Size> {
@@ -123,6 +124,30 @@ fn Market.add_next_channel(edit self, costs: Costs) {
 
   @holders[speaker] = newcomer
   @speakers.push(speaker)
+}
+
+// Swaps two channels' speakers wherever that keeps the total and lowers the larger of their costs.
+// Otherwise a tie could send one channel past its neighbor, and reverse left and right. The prices
+// suit every cheapest assignment, so they stay as they are.
+fn Market.even_out(edit self, costs: Costs) {
+  var has_swapped = true
+  while has_swapped {
+    has_swapped = false
+    for b in 0..@speakers.size {
+      for a in 0..b {
+        (of_a, of_b) = (@speakers[a], @speakers[b])
+        if is_more_even((costs[a][of_b], costs[b][of_a]), than: (costs[a][of_a], costs[b][of_b])) {
+          @speakers.swap(a, b)
+          @holders.swap(of_a, of_b)
+          has_swapped = true
+        }
+      }
+    }
+  }
+}
+
+fn is_more_even(pair: (u32, u32), than: (u32, u32)) -> Bool {
+  Int(pair.0) + pair.1 == Int(than.0) + than.1 and max(pair.0, pair.1) < max(than.0, than.1)
 }
 
 // Of equally near speakers, this returns the first.

@@ -13,6 +13,12 @@ test "two channels with one direction get a speaker each" {
   expect route_on_ring([0, 0], [10, 180, -20]) == [0, none, 1]
 }
 
+test "where totals tie, neighbors don't cross" {
+  expect route_on_ring([0, 30], [30, 60]) == [0, 1]
+  expect route_on_ring([30, 0], [30, 60]) == [1, 0]
+  expect route_on_ring([20, 0, 10], [70, 50, 60]) == [0, 1, 2]
+}
+
 test "an output with no speaker doesn't make a venue suitable" {
   expect route_on_ring([30, -30], [0, none, none]) is none
 }
