@@ -14,6 +14,7 @@ import server/saved_state
 import ./access
 import ./accounts
 import ./channels
+import ./concerts
 import ./pieces
 import ./state { database }
 import ./venues
@@ -30,6 +31,7 @@ fn add_routes(edit router: http.Router<Text>) {
   pieces.add_routes(edit router)
   channels.add_routes(edit router)
   venues.add_routes(edit router)
+  concerts.add_routes(edit router)
   router.health("/healthz", () => true)
 }
 

@@ -21,6 +21,7 @@ test "each route keeps members apart" {
     // Every member may see every venue.
     :shared_reply("GET /venues"),
     :shared_input("GET /venues/:id", "id"),
+    :shared_input("GET /pieces/:id/venues/:venue", "venue"),
     // Publishing is how a composer shows a piece to them all.
     :grants_access("POST /pieces/:id/publish"),
     :shared_reply("GET /pieces"),
