@@ -1,5 +1,6 @@
-import server/scenarios { TestClient }
-import ./helpers { add_piece, add_venue, sign_up, upload, with_server }
+import tasks
+import server/scenarios { Reply, TestClient, kill, start }
+import ./helpers { add_piece, add_venue, sign_up, upload, venue_json, with_server }
 
 with scenarios
 
@@ -61,5 +62,93 @@ test "only its composer can arrange a draft, once it has a channel" {
     _ = upload(ann, piece, "solo", 0, 0, "ab")
     expect ann.get(path).status() == 200 and tom.get(path).status() == 404
     expect ann.get("/pieces/{piece}/venues/nowhere").status() == 404
+  })
+}
+
+fn file_path(member: TestClient, piece: Str, venue: Str) -> Text {
+  member.get("/pieces/{piece}/venues/{venue}").text_at("raw.path")
+}
+
+fn get_range(member: TestClient, path: Str, range: Str) -> Reply {
+  member.with_header("range", "bytes={range}").get(path)
+}
+
+// The duet on outputs that are right, unused and left. Each dot stands for a zero byte.
+const duet = "....L1R1..L2R2....".replace(".", "\0")
+
+test "the file takes a sample from each output in turn, and any range of it can be had" {
+  with_server(() => {
+    (piece, tom) = (publish_duet(sign_up("ann")), sign_up("tom"))
+    path = file_path(tom, piece, add_venue(tom, [-30, none, 30]))
+    whole = tom.get(path)
+    expect whole.status() == 200 and whole.body == duet
+    expect whole.header("accept-ranges") == "bytes"
+
+    for (range, from, upto) in [("5-6", 5, 7), ("7-", 7, 18), ("-5", 13, 18), ("17-99", 17, 18)] {
+      part = get_range(tom, path, range)
+      expect part.status() == 206 and part.body == duet[from..upto]
+      expect part.header("content-range") == "bytes {from}-{upto - 1}/18"
+    }
+
+    beyond = get_range(tom, path, "18-")
+    expect beyond.status() == 416 and beyond.header("content-range") == "bytes */18"
+    expect get_range(tom, path, "0-1,4-5").body == duet
+
+    tag = whole.header("etag")
+    expect tom.with_header("if-none-match", tag).get(path).status() == 304
+    expect tom.with_header("if-match", `"other"`).get(path).status() == 412
+    expect get_range(tom.with_header("if-range", tag), path, "4-5").body == "L1"
+    expect get_range(tom.with_header("if-range", `"other"`), path, "4-5").body == duet
+    expect tom.call("HEAD", path, "").header("content-length") == "18"
+  })
+}
+
+test "a file's address outlasts a restart, and any edit that leaves its bytes alone" {
+  with_server(() => {
+    (piece, tom) = (publish_duet(sign_up("ann")), sign_up("tom"))
+    venue = add_venue(tom, [-30, none, 30])
+    path = file_path(tom, piece, venue)
+    _ = tom.put("/venues/{venue}", venue_json("Renamed", [-40, 180, 40]))
+    kill()
+    start([])
+    expect tom.get(path).body == duet
+  })
+}
+
+type Edit = rewire | add_output | new_samples | new_offset | new_direction | remove_channel
+
+fn edit_duet(ann: TestClient, piece: Str, venue: Str, change: Edit) -> Reply {
+  _ = ann.post("/pieces/{piece}/withdraw", "")
+  match change {
+    :rewire => ann.put("/venues/{venue}", venue_json("Hall", [30, none, -30]))
+    :add_output => ann.put("/venues/{venue}", venue_json("Hall", [-30, none, 30, none]))
+    :new_samples => upload(ann, piece, "left", 30, 0, "M1M2")
+    :new_offset => upload(ann, piece, "left", 30, 1, "L1L2")
+    :new_direction => upload(ann, piece, "left", -90, 0, "L1L2")
+    :remove_channel => ann.delete("/pieces/{piece}/channels/left")
+  }
+}
+
+test "ranges that race with an edit have the old bytes or fail, and afterward the address is gone" {
+  set_time_limit(120s)
+  change = each(Edit.all)
+  with_server(() => {
+    ann = sign_up("ann")
+    (piece, venue) = (publish_duet(ann), add_venue(ann, [-30, none, 30]))
+    path = file_path(ann, piece, venue)
+    (edited, parts) = simulate(only: [], () => {
+      tasks.all(
+        () => edit_duet(ann, piece, venue, change),
+        () => List.filled_by(3, i => get_range(ann, path, "{i * 6}-{i * 6 + 5}")),
+      )
+    })
+
+    expect edited.status() < 300
+    for i, part in parts {
+      expect part.status() == 410 or (part.status() == 206 and part.body == duet[i * 6..i * 6 + 6])
+    }
+
+    expect get_range(ann, path, "0-5").status() == 410
+    expect ann.get(file_path(ann, piece, venue)).body != duet
   })
 }

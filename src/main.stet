@@ -14,6 +14,7 @@ import server/saved_state
 import ./access
 import ./accounts
 import ./channels
+import ./concert_file
 import ./concerts
 import ./pieces
 import ./state { database }
@@ -47,6 +48,9 @@ fn main() {
 
   http_config = http.Config {
     max_body: 65_536,
+    // A download holds a block, the excerpts that it's made from, and the copy that's being sent.
+    expected_memory_per_long_call: 3 * concert_file.block_size,
+    calls_per_tenant: 300,  // enough to upload every channel of a piece at once
     logged_params: ["id"],  // The log shows each write's :id, so it mustn't be a secret.
   }
 

@@ -11,7 +11,8 @@ fn set_up_customer(name: Str) -> Customer {
   (owner, spare) = (sign_up(name), log_in(name))
   draft = add_piece(owner)
   _ = upload(owner, draft, "{name}-left", 30, 0, name.repeat(2))
-  _ = add_venue(owner, [30, none, -30])
+  plan = owner.get("/pieces/{draft}/venues/{add_venue(owner, [30, none, -30])}")
+  _ = owner.get(plan.text_at("raw.path"))
   Customer { people: [owner], leavers: [(spare, spare.new_request("POST", "/logout", ""))] }
 }
 
@@ -22,6 +23,7 @@ test "each route keeps members apart" {
     :shared_reply("GET /venues"),
     :shared_input("GET /venues/:id", "id"),
     :shared_input("GET /pieces/:id/venues/:venue", "venue"),
+    :shared_input("GET /pieces/:id/venues/:venue/:name", "venue"),
     // Publishing is how a composer shows a piece to them all.
     :grants_access("POST /pieces/:id/publish"),
     :shared_reply("GET /pieces"),
@@ -36,13 +38,16 @@ test "no sequence of requests breaks a rule" (seed: request_search.Seed) {
 
 // This runs in two worlds, and Ann starts her piece in only one. Then Bo and a guest try every
 // route, and the test fails if they're sent anything different.
+// Every word in the scene is tried in each part of each path, so keep the scene short.
 test "nobody else can tell that Ann has a draft" {
+  set_time_limit(5m)
   two_worlds.run(with_server, worlds => {
-    (ann, bo) = (set_up_customer("ann").people[0], set_up_customer("bo").people[0])
+    (ann, bo) = (sign_up("ann"), sign_up("bo"))
+    _ = add_venue(bo, [0])
     _ = worlds.secretly(
       owner: ann,
       outsiders: [bo, anonymous()],
-      () => ann.post("/pieces", `{"title":"Secret","sample_rate":44100,"sample_format":"s24le"}`),
+      () => upload(ann, add_piece(ann), "solo", 0, 0, "ab"),
     )
   })
 }
