@@ -5,14 +5,14 @@ import server/http { Request, SignedIn }
 import server/verbs { Verbs }
 import ./access
 import ./arrangement { Arrangement }
-import ./concert_file { ConcertFile }
+import ./concert_file { ConcertFile, Container }
 import ./direction
 import ./interleave { Span }
 import ./state { database }
 
 pub fn add_routes(edit router: http.Router<Text>) {
   router.read("GET /pieces/:id/venues/:venue", show)
-  router.stream("GET /pieces/:id/venues/:venue/:name", download)
+  router.stream("GET /pieces/:id/files/:name", download)
 }
 
 // Reads the piece and the venue as they were at one moment.
@@ -33,6 +33,7 @@ data ArrangementResponse is Json {
   outputs: List<OutputResponse>,
   total_change: F64,
   raw: FileResponse,
+  wav: FileResponse,
 }
 
 fn show(caller: SignedIn<Text>, request: Request, id: Str, venue: Str) -> ArrangementResponse {
@@ -48,41 +49,43 @@ fn show(caller: SignedIn<Text>, request: Request, id: Str, venue: Str) -> Arrang
   })
 
   total_change = direction.degrees(arranged.parts.sum(part => Int(part?.change else 0)))
-  file = ConcertFile(arranged)
-  raw = FileResponse { path: "/pieces/{id}/venues/{venue}/{file.name()}", size: file.size() }
-  ArrangementResponse { outputs, total_change, raw }
-}
-
-fn download(
-  caller: SignedIn<Text>,
-  edit out: http.Stream,
-  request: Request,
-  id: Str,
-  venue: Str,
-  name: Str,
-) {
-  file = file_named(find_arrangement(caller, request, id, venue), name)
-  send(file, request, edit out) catch e {
-    // A channel also can't be read if it has just been deleted. Say so, and don't invite a retry.
-    if e.status == 503 {
-      _ = file_named(find_arrangement(caller, request, id, venue), name)
-    }
-
-    fail e
+  ArrangementResponse {
+    outputs,
+    total_change,
+    raw: describe_file(id, venue, ConcertFile(arranged, :raw)),
+    wav: describe_file(id, venue, ConcertFile(arranged, :wav)),
   }
 }
 
-fn file_named(arranged: Arrangement, name: Str) -> ConcertFile {
-  file = ConcertFile(arranged)
-  if file.name() == name { return file }
+fn describe_file(id: Str, venue: Str, file: ConcertFile) -> FileResponse {
+  FileResponse { path: "/pieces/{id}/files/{venue}-{file.name()}", size: file.size() }
+}
+
+// Finds the file that `describe_file` gave this address to, unless its bytes would now be
+// different.
+fn find_file(caller: SignedIn<Text>, request: Request, id: Str, name: Str) -> ConcertFile {
+  (venue, some(file_name)) = name.cut_last('-') else fail error.not_found()
+  container = error.found(Container.all.first_where(each => name.ends_with(".{each.name}")))
+  file = ConcertFile(find_arrangement(caller, request, id, venue), container)
+  if file.name() == file_name { return file }
   fail error.new(410, "this isn't the arrangement's current file", code: "arrangement_changed")
+}
+
+fn download(caller: SignedIn<Text>, edit out: http.Stream, request: Request, id: Str, name: Str) {
+  file = find_file(caller, request, id, name)
+  send(file, request, edit out) catch e {
+    // A channel also can't be read if it has just been deleted. Say so, and don't invite a retry.
+    if e.status == 503 { _ = find_file(caller, request, id, name) }
+    fail e
+  }
 }
 
 fn send(file: ConcertFile, request: Request, edit out: http.Stream) {
   size = file.size()
   version = http.Version { tag: file.fingerprint(), size }
-  head =
-    http.download(file.name(), []).header("etag", version.etag()).header("accept-ranges", "bytes")
+  head = http.user_file_download(file.container.media_type, file.name(), [])
+    .header("etag", version.etag())
+    .header("accept-ranges", "bytes")
   match request.check_preconditions(version) {
     :full => out.send_with(head, to => {
       to.set_length(size)

@@ -103,6 +103,28 @@ test "the file takes a sample from each output in turn, and any range of it can 
   })
 }
 
+test "a WAV file is a header, the same samples and padding, wherever it's split" {
+  with_server(() => {
+    ann = sign_up("ann")
+    piece = add_piece(ann, "s24le")
+    _ = upload(ann, piece, "solo", 0, 1, "abcdef")
+    plan = ann.get("/pieces/{piece}/venues/{add_venue(ann, [0])}")
+    (path, size) = (plan.text_at("wav.path"), plan.int_at("wav.size"))
+    whole = ann.get(path)
+    expect whole.header("content-type") == "audio/wav"
+    expect whole.bytes().size == size and whole.bytes().le32(4) == u32(size - 8)
+    expect whole.bytes()[size - 18..] == "data\t\0\0\0\0\0\0abcdef\0"
+
+    for split in 1..size {
+      (start, rest) = (get_range(ann, path, "0-{split - 1}"), get_range(ann, path, "{split}-"))
+      expect start.bytes() + rest.bytes() == whole.bytes()
+    }
+
+    expect ann.get(path.replace(".wav", ".raw")).status() == 410
+    expect ann.get(path.replace(".wav", ".mp3")).status() == 404
+  })
+}
+
 test "a file's address outlasts a restart, and any edit that leaves its bytes alone" {
   with_server(() => {
     (piece, tom) = (publish_duet(sign_up("ann")), sign_up("tom"))

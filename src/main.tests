@@ -23,7 +23,6 @@ test "each route keeps members apart" {
     :shared_reply("GET /venues"),
     :shared_input("GET /venues/:id", "id"),
     :shared_input("GET /pieces/:id/venues/:venue", "venue"),
-    :shared_input("GET /pieces/:id/venues/:venue/:name", "venue"),
     // Publishing is how a composer shows a piece to them all.
     :grants_access("POST /pieces/:id/publish"),
     :shared_reply("GET /pieces"),
@@ -38,12 +37,10 @@ test "no sequence of requests breaks a rule" (seed: request_search.Seed) {
 
 // This runs in two worlds, and Ann starts her piece in only one. Then Bo and a guest try every
 // route, and the test fails if they're sent anything different.
-// Every word in the scene is tried in each part of each path, so keep the scene short.
 test "nobody else can tell that Ann has a draft" {
   set_time_limit(5m)
   two_worlds.run(with_server, worlds => {
-    (ann, bo) = (sign_up("ann"), sign_up("bo"))
-    _ = add_venue(bo, [0])
+    (ann, bo) = (set_up_customer("ann").people[0], set_up_customer("bo").people[0])
     _ = worlds.secretly(
       owner: ann,
       outsiders: [bo, anonymous()],

@@ -2,11 +2,11 @@
 
 // Each is little-endian, and silence is all zero bytes in each. So samples only ever have to be
 // moved, and never decoded. `width` is the bytes in one sample.
-pub table SampleFormat | width: Width {
-  s16le                | 2
-  s24le                | 3
-  s32le                | 4
-  f32le                | 4
+pub table SampleFormat | width: Width | is_float: Bool {
+  s16le                | 2            | false
+  s24le                | 3            | false
+  s32le                | 4            | false
+  f32le                | 4            | true
 }
 
 pub type Width = Int where 2 <= it <= 4
