@@ -2,6 +2,8 @@
 //
 // A frame is one sample from each output in turn, and the interleaved samples are one frame after
 // another. Lists here are all by output.
+part proofs/interleave
+
 import ./samples { Offset, Width }
 
 // What one output plays. An unused output has no samples.
@@ -20,11 +22,28 @@ pub fn Span.size(self) -> Size { @upto - @from }
 // The definition of the interleaved bytes, given the whole of each output's channel. Frame n has
 // sample n - offset of each channel, or silence if the channel has no such sample.
 pub spec fn Layout.byte_at(self, channels: [List<u8>], position: Int) -> u8 {
-  sample = position / @width
-  (frame, output) = (sample / @tracks.size, sample % @tracks.size)
+  frame_size = @tracks.size * @width
+  (frame, column) = (position / frame_size, position % frame_size)
+  (output, byte) = (column / @width, column % @width)
   track = @tracks.get(output) else return 0
   channel = channels.get(output) else return 0
-  channel.get((frame - track.offset) * @width + position % @width) else 0
+  channel.get((frame - track.offset) * @width + byte) else 0
+}
+
+// The channels are as long as their tracks say, and each excerpt is the `needed` part of its
+// channel.
+pub spec fn Layout.are_cut_from(
+  self,
+  excerpts: [List<u8>],
+  channels: [List<u8>],
+  bytes: Span,
+) -> Bool {
+  excerpts.size == channels.size == @tracks.size and every output, channel in channels {
+    needed = @needed(output, bytes)
+    channel.size == @tracks[output].sample_count * @width
+      and needed.upto <= channel.size
+      and excerpts[output] == channel[needed.from..needed.upto]
+  }
 }
 
 pub fn Layout.frame_size(self) -> Size { @tracks.size * @width }
@@ -37,7 +56,11 @@ pub fn Layout.frame_count(self) -> Size {
   @tracks.map(track => track.offset + track.sample_count).max() else panic("a layout has a track")
 }
 
-pub fn Layout.size(self) -> Size { @frame_count() * @frame_size() }
+pub fn Layout.size(self) -> Size {
+  claim result == @frame_count() * @tracks.size * @width
+
+  @frame_count() * @frame_size()
+}
 
 // The frames that a span of interleaved bytes touches.
 fn Layout.frames_of(self, bytes: Span) -> Span {
@@ -54,32 +77,105 @@ fn Track.samples_in(self, frames: Span) -> Span {
 
 // The bytes of this output's channel that `assemble` needs for that span.
 pub fn Layout.needed(self, output: Size, bytes: Span) -> Span {
+  // It never reaches past the channel's end.
+  claim result.upto <= @tracks[output].sample_count * @width
+
   samples = @tracks[output].samples_in(@frames_of(bytes))
   Span { from: samples.from * @width, upto: samples.upto * @width }
 }
 
-// Returns a span of the interleaved bytes, given the `needed` part of each channel.
+// Returns a span of the interleaved bytes, given the `needed` part of each channel. Each byte
+// depends only on its position, so spans that are assembled separately join up.
 pub fn Layout.assemble(self, bytes: Span, excerpts: [List<u8>]) -> List<u8> {
-  frames = @frames_of(bytes)
-  var block = List.filled(frames.size() * @frame_size(), u8(0))
-  for output, track in @tracks {
-    samples = track.samples_in(frames)
-    if samples.size() == 0 { continue }
-    first_frame = track.offset + samples.from - frames.from
-    start = first_frame * @frame_size() + output * @width
-    spread(edit block, start, @frame_size(), excerpts[output], samples.size(), @width)
+  claim result.size == bytes.upto - bytes.from
+  claim every channels: List<List<u8>> {
+    if @are_cut_from(excerpts, channels, bytes) {
+      every at, byte in result { byte == @byte_at(channels, bytes.from + at) }
+    }
   }
 
-  block.remove_range(0, bytes.from % @frame_size())
-  block.truncate(bytes.size())
+  frames = @frames_of(bytes)
+  block = @assemble_frames(frames, excerpts)
+  skipped = bytes.from - frames.from * @frame_size()
+  prove every channels: List<List<u8>> {
+    if @are_cut_from(excerpts, channels, bytes) {
+      every at in 0..bytes.size() { block[skipped + at] == @byte_at(channels, bytes.from + at) }
+    }
+  } by {
+    prove every at in 0..bytes.size() {
+      block[skipped + at] == @byte_at(channels, bytes.from + at)
+    } by {
+      excerpts_suffice(self, frames, excerpts, channels, skipped + at)
+    }
+  }
+
+  copy block[skipped..skipped + bytes.size()]
+}
+
+fn Layout.assemble_frames(self, frames: Span, excerpts: [List<u8>]) -> List<u8> {
+  require excerpts.size == @tracks.size
+  claim result.size == (frames.upto - frames.from) * (@tracks.size * @width)
+  claim every at, byte in result { byte == @excerpt_byte_at(frames, excerpts, at) }
+
+  frame_size = @frame_size()
+  var block = List.filled(frames.size() * frame_size, u8(0))
+  for output, track in @tracks {
+    invariant block.size == frames.size() * frame_size
+    invariant every at, byte in block {
+      byte
+        == if at % frame_size < output * @width {
+          @excerpt_byte_at(frames, excerpts, at)
+        } else {
+          0
+        }
+    }
+
+    first_frame = max(track.offset - frames.from, 0)
+    count = track.samples_in(frames).size()
+    spread(edit block, frame_size, first_frame, output * @width, excerpts[output], count, @width)
+  }
+
   block
 }
 
-// Copies `count` samples into the block, one in each frame.
-fn spread(edit block: [u8], start: Size, stride: Size, samples: [u8], count: Size, width: Width) {
+// Copies `count` samples into as many frames of the block, each at the same column of its frame.
+fn spread(
+  edit block: [u8],
+  frame_size: Size,
+  first_frame: Size,
+  column: Size,
+  samples: [u8],
+  count: Size,
+  width: Width,
+) {
+  require column + width <= frame_size and samples.size == count * width
+  claim every at, byte in block {
+    byte
+      == if first_frame <= at / frame_size < first_frame + count
+          and column <= at % frame_size < column + width {
+            samples[(at / frame_size - first_frame) * width + at % frame_size - column]
+          } else {
+            (old block)[at]
+          }
+  }
+
   for sample in 0..count {
-    for byte in 0..width {
-      block[start + sample * stride + byte] = samples[sample * width + byte]
+    invariant every at, byte in block {
+      byte
+        == if first_frame <= at / frame_size < first_frame + sample
+            and column <= at % frame_size < column + width {
+              samples[(at / frame_size - first_frame) * width + at % frame_size - column]
+            } else {
+              (old block)[at]
+            }
     }
+
+    start = (first_frame + sample) * frame_size + column
+    prove every at in 0..block.size {
+      (start <= at < start + width)
+        == (at / frame_size == first_frame + sample and column <= at % frame_size < column + width)
+    }
+
+    block[start..start + width].copy_from(samples[sample * width..sample * width + width])
   }
 }
