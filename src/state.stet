@@ -54,7 +54,8 @@ pub State is saved_state.Stored {
 
     only_own_pieces = pieces.all_old_rows(before.pieces, row => row.owner == tx.user_id)
       and pieces.all_new_values(before.pieces, row => row.owner, id => id == tx.user_id)
-    tx.guard_rule("only its composer can change a piece", only_own_pieces)
+    kept_only_own_pieces = tx.keeps_rule("only its composer can change a piece", only_own_pieces)
+    proved require kept_only_own_pieces
 
     published_is_fixed = pieces.all_changes(before.pieces, (_, old_row, new_row) => {
       composer = private_rows.read_as(tx.user_id)
@@ -63,7 +64,9 @@ pub State is saved_state.Stored {
       not was.is_published or was == Piece { ..now, is_published: true }
     })
 
-    tx.guard_rule("a published piece can only be withdrawn or deleted", published_is_fixed)
+    kept_published_is_fixed =
+      tx.keeps_rule("a published piece can only be withdrawn or deleted", published_is_fixed)
+    proved require kept_published_is_fixed
 
     tx.guard_rule(
       "a member has at most 1,000 pieces",
@@ -73,7 +76,8 @@ pub State is saved_state.Stored {
 
     only_own_venues = venues.all_old_rows(before.venues, row => row.technician == tx.user_id)
       and venues.all_new_values(before.venues, row => row.technician, id => id == tx.user_id)
-    tx.guard_rule("only its technician can change a venue", only_own_venues)
+    kept_only_own_venues = tx.keeps_rule("only its technician can change a venue", only_own_venues)
+    proved require kept_only_own_venues
 
     tx.guard_rule(
       "a member has at most 200 venues",
