@@ -120,7 +120,6 @@ fn Layout.assemble_frames(self, frames: Span, excerpts: [List<u8>]) -> List<u8> 
   frame_size = @frame_size()
   var block = List.filled(frames.size() * frame_size, u8(0))
   for output, track in @tracks {
-    invariant block.size == frames.size() * frame_size
     invariant every at, byte in block {
       byte
         == if at % frame_size < output * @width {
@@ -160,22 +159,7 @@ fn spread(
   }
 
   for sample in 0..count {
-    invariant every at, byte in block {
-      byte
-        == if first_frame <= at / frame_size < first_frame + sample
-            and column <= at % frame_size < column + width {
-              samples[(at / frame_size - first_frame) * width + at % frame_size - column]
-            } else {
-              (old block)[at]
-            }
-    }
-
     start = (first_frame + sample) * frame_size + column
-    prove every at in 0..block.size {
-      (start <= at < start + width)
-        == (at / frame_size == first_frame + sample and column <= at % frame_size < column + width)
-    }
-
     block[start..start + width].copy_from(samples[sample * width..sample * width + width])
   }
 }

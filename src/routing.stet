@@ -26,7 +26,6 @@ pub fn route(intended: [Direction], outputs: [Direction?]) -> List<Size?>? {
   chosen = try assignment.assign(changes_of_direction(intended, speakers), speakers.size)
   var played = List<Size?>.filled(outputs.size, none)
   for channel, speaker in chosen {
-    invariant played.size == outputs.size
     invariant every earlier in 0..channel { played[wired[chosen[earlier]]] == earlier }
     invariant every output, playing in played {
       if playing is some(earlier) { earlier < channel and wired[chosen[earlier]] == output }

@@ -59,7 +59,6 @@ proof fn pays_the_most(speakers: [Size], prices: [Size], other: [Size]) {
   if other.last() is some(last) {
     rest = other[..other.size - 1]
     if speakers.find(last) is some(at) {
-      sum_without(speakers, at, speaker => price_of(prices, speaker))
       pays_the_most(speakers.without(at), prices, rest)
     } else {
       pays_the_most(speakers, prices, rest)
