@@ -1,5 +1,5 @@
 import tasks
-import server/scenarios { Reply, TestClient, kill, start }
+import server/scenarios { Reply, TestClient, becomes_true, count_files_containing, kill, start }
 import ./helpers { add_piece, add_venue, sign_up, upload, venue_json, with_server }
 
 with scenarios
@@ -172,5 +172,41 @@ test "ranges that race with an edit have the old bytes or fail, and afterward th
 
     expect get_range(ann, path, "0-5").status() == 410
     expect ann.get(file_path(ann, piece, venue)).body != duet
+  })
+}
+
+test "whatever fails, a download that completes has the right bytes" {
+  set_time_limit(120s)
+  with_server(() => {
+    (piece, tom) = (publish_duet(sign_up("ann")), sign_up("tom"))
+    path = file_path(tom, piece, add_venue(tom, [-30, none, 30]))
+    parts = simulate(() => tasks.map_index(3, i => get_range(tom, path, "{i * 6}-{i * 6 + 5}")))
+    for i, part in parts {
+      if part.end is :status(206) { expect part.body == duet[i * 6..i * 6 + 6] }
+    }
+
+    expect tom.get(path).body == duet
+  })
+}
+
+test "samples are stored once and never combined, and go with their piece or their composer" {
+  closes_account = each(false, true)
+  with_server(() => {
+    (ann, tom) = (sign_up("ann"), sign_up("tom"))
+    piece = publish_duet(ann)
+    paths = [
+      file_path(tom, piece, add_venue(tom, [30, -30])),
+      file_path(tom, piece, add_venue(tom, [-30, 30])),
+    ]
+    expect tom.get(paths[0]).contains("L2R1") and tom.get(paths[1]).contains("R1L2")
+    expect count_files_containing("L1L2") == 1 and count_files_containing("R1R2") == 1
+    expect count_files_containing("L2R1") == 0 and count_files_containing("R1L2") == 0
+
+    expect ann.delete(if closes_account { "/me" } else { "/pieces/{piece}" }).status() == 204
+    expect becomes_true(
+      1m,
+      () => count_files_containing("L1L2") + count_files_containing("R1R2") == 0,
+    )
+    expect tom.get(paths[0]).status() == 404
   })
 }
