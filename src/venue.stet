@@ -4,7 +4,7 @@ import ./direction { Azimuth, Direction, Elevation }
 
 pub const max_outputs = 1_024
 
-pub type Label = Text where 1 <= it.char_count() <= 200
+pub type Label = Text where 1 <= it.char_count() <= 100
 
 pub data Speaker is Json { name: Label, azimuth: Azimuth, elevation: Elevation = 0.0 }
 
