@@ -18,3 +18,19 @@
 6. Nobody else can change my piece or my venue, or see my piece before I publish it.
 7. An upload that was acknowledged is never lost, and it's stored only once, however many venues
    play it.
+
+## Other rules
+- A change of direction is the angle on the sphere, to a millionth of a degree. Distance isn't used.
+- Where swapping two channels' speakers would leave the total the same, the larger of their two
+  changes is kept as small as it can be. Other ties always go the same way for the same inputs.
+- The file starts at offset 0, so silence before the earliest channel is kept.
+- An upload has to be one or more whole samples, and has to give its azimuth and offset.
+- A piece with no channels can't be published or arranged. A composer can arrange their own draft.
+- Every member sees every venue. Someone else's draft gets 404, as if it didn't exist.
+- A download that has begun goes on if its venue is changed or its piece is withdrawn. It breaks off
+  if a channel that it still needs is replaced or deleted.
+- A request for several ranges at once gets the whole file.
+- A WAV file names no speaker positions, so that players keep the venue's output order.
+- Closing an account deletes its pieces, even published ones, and its venues.
+- A title has up to 200 characters, and the name of a channel, a speaker or a venue up to 100.
+- A member may have 300 requests open at once, and an upload may take 8 hours.

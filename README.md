@@ -1,4 +1,73 @@
 # Concert Files for Any Room
 
-An HTTP store of separate sound channels, which serves each piece as one interleaved file for a
-venue's loudspeakers.
+Composers upload a piece as one file of raw samples for each loudspeaker, with its direction and
+starting offset. Technicians register a venue's speakers in output order. The server gives each
+channel its own speaker, with the least total change of direction, and serves the result as one
+interleaved file, raw or WAV. Any byte range is assembled on request, and no combined copy is stored.
+
+## Running it
+
+    stet build
+    tmp/main
+
+It listens on `HOST` (127.0.0.1) and `PORT` (8080), and keeps its data in the folder `DATA` (data).
+In another shell, this puts two channels of two samples each on a venue's three outputs:
+
+```sh
+field() { python3 -c "import json, sys; print(json.load(sys.stdin)$1)"; }
+site=http://127.0.0.1:8080
+token=$(curl -s $site/join --json '{"name": "ann", "password": "a long password"}' | field '["token"]')
+api() { curl -s -H "Authorization: Bearer $token" "$site$@"; }
+
+piece=$(api /pieces --json '{"title": "Rain", "sample_rate": 48000, "sample_format": "s16le"}' | field '["id"]')
+printf L1L2 | api "/pieces/$piece/channels/left?azimuth=30&offset=0" -T -
+printf R1R2 | api "/pieces/$piece/channels/right?azimuth=-30&offset=1" -T -
+api /pieces/$piece/publish -X POST
+
+venue=$(api /venues --json '{"name": "Hall", "outputs":
+  [{"name": "R", "azimuth": -45}, null, {"name": "L", "azimuth": 45}]}' | field '["id"]')
+raw=$(api /pieces/$piece/venues/$venue | field '["raw"]["path"]')
+api $raw | tr '\0' .             # ....L1R1..L2R2....
+api $raw -r 6-11 | tr '\0' .     # R1..L2
+```
+
+## Routes
+All but `/join`, `/login` and `/healthz` need the token that joining or logging in returns.
+
+| Route | What it does |
+|-|-|
+| `POST /join`, `POST /login` | Takes `name` and `password`. `POST /logout` ends the session, and `DELETE /me` the account |
+| `POST /pieces` | Starts a draft: `title`, `sample_rate`, and `sample_format` (`s16le`, `s24le`, `s32le` or `f32le`) |
+| `PUT /pieces/:id/channels/:name?azimuth=&elevation=&offset=` | Adds or replaces a draft's channel. The body is its samples. `GET` returns them, and `DELETE` removes it |
+| `POST /pieces/:id/publish`, `…/withdraw` | Shows the piece to every member and fixes it, or makes it a draft again |
+| `GET /pieces/:id`, `DELETE /pieces/:id` | Shows the piece and its channels, or deletes them |
+| `POST /venues`, `PUT /venues/:id` | Takes `name`, and `outputs` in order: each a speaker's `name`, `azimuth` and `elevation`, or null to keep it silent |
+| `GET /venues/:id`, `DELETE /venues/:id` | Shows or deletes a venue |
+| `GET /pieces`, `/me/pieces`, `/venues` | Lists published pieces, your own, or venues. Takes `limit`, and the last page's `next` as `from` |
+| `GET /pieces/:id/venues/:venue` | The arrangement: each output's channel and change in degrees, and the `path` and `size` of its `raw` and `wav` files. Too few speakers is 409 `unsuitable_venue` |
+| `GET` a file's `path` | The file, or a `Range` of it. If an edit has changed its bytes, 410 `arrangement_changed`: ask for the arrangement again |
+
+Azimuth is in degrees counterclockwise from the front, so 90 is left. Elevation is in degrees up, and
+is 0 if it's left out. An offset counts samples. A WAV file of over 4 GiB is RF64.
+
+A piece has up to 256 channels of up to 4 GiB, with offsets of up to 10^11, and a venue has up to
+1,024 outputs. A member may keep 1,000 pieces, 200 venues and 256 GiB of samples.
+
+## How sure it is
+**Proved**
+- Given the parts of the channels that it asks for, the interleaver returns exactly the range that was
+  asked for. Each byte is the channel's own byte for that output and moment, or else zero, whatever
+  range it's in. The samples end when the last channel does.
+- Routing reports a venue as unsuitable exactly when it has fewer speakers than there are channels.
+- No route changes someone else's piece or venue, or edits a piece while it's published. A route that
+  reads gets a draft only for its composer. Both trust the library's sign-in and store.
+
+**Checked on every call,** by a check that's proved to be enough
+- Every channel has a speaker of its own, and no other assignment has a lower total of the angles.
+  That the search always passes this check is only tested. If it didn't, the request would get 500.
+
+**Only tested**
+- Measuring the angles, and carrying the chosen speakers, offsets and files through to the interleaver.
+- Reading channels from disk, HTTP ranges, joining the blocks of a long download, and WAV headers.
+- That the bytes at a file's address never change, even if an edit races with a download.
+- That acknowledged uploads survive crashes and disk faults, are stored once, and go when deleted.
