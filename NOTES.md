@@ -34,3 +34,7 @@
 - Closing an account deletes its pieces, even published ones, and its venues.
 - A title has up to 200 characters, and the name of a channel, a speaker or a venue up to 100.
 - A member may have 300 requests open at once, and an upload may take 8 hours.
+- A deleted or replaced channel's file leaves the disk within moments. One whose upload was cut off by
+  a crash may stay for 9 hours.
+- An upload that would pass the member's quota is refused with 409, once all of it has arrived.
+- A single channel is always sent whole, since it could be replaced between two ranges.

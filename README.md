@@ -11,6 +11,8 @@ interleaved file, raw or WAV. Any byte range is assembled on request, and no com
     tmp/main
 
 It listens on `HOST` (127.0.0.1) and `PORT` (8080), and keeps its data in the folder `DATA` (data).
+The samples are plain files in DATA/channels, so back those up along with the store.
+
 In another shell, this puts two channels of two samples each on a venue's three outputs:
 
 ```sh
@@ -55,9 +57,9 @@ A piece has up to 256 channels of up to 4 GiB, with offsets of up to 10^11, and 
 
 ## How sure it is
 **Proved**
-- Given the parts of the channels that it asks for, the interleaver returns exactly the range that was
-  asked for. Each byte is the channel's own byte for that output and moment, or else zero, whatever
-  range it's in. The samples end when the last channel does.
+- Given the parts of the channels that it asks for, the interleaver never returns a wrong range: it
+  has the right length, and each byte is that output's own for that moment, or zero where it has none,
+  whatever range it's in. The samples end when the last channel does.
 - Routing reports a venue as unsuitable exactly when it has fewer speakers than there are channels.
 - No route changes someone else's piece or venue, or edits a piece while it's published. A route that
   reads gets a draft only for its composer. Both trust the library's sign-in and store.

@@ -1,6 +1,5 @@
 // The routes for a piece's channels, each of which is one file of raw samples.
 import error
-import server/attachments
 import server/http { Request, SignedIn }
 import server/private_rows { Private }
 import server/rules
@@ -9,13 +8,19 @@ import ./access
 import ./direction { Azimuth, Direction, Elevation }
 import ./piece { Channel, ChannelName }
 import ./pieces
+import ./sample_files { block_size, upload_time_limit }
 import ./samples { max_channel_bytes, Offset }
 import ./state { database }
 
 pub fn add_routes(edit router: http.Router<Text>) {
   router.stream("GET /pieces/:id/channels/:name", download)
   router.write("DELETE /pieces/:id/channels/:name", delete)
-  uploads = http.Options { max_body: max_channel_bytes, stream_body: true, time_limit: 8h }
+  uploads = http.Options {
+    max_body: max_channel_bytes,
+    stream_body: true,
+    time_limit: upload_time_limit,
+  }
+
   router.with(uploads, group => group.write_stream("PUT /pieces/:id/channels/:name", store_channel))
 }
 
@@ -31,36 +36,39 @@ fn store_channel(
   placement: Placement,
 ) {
   Placement { azimuth, elevation, offset } = placement
-  attachments.receive(
-    request,
+
+  // Refuse before the body is read, and check again once it has all come.
+  database.change(
     rules.caller(caller),
-    database.upload_folder(),
-    max_channel_bytes,
-    edit out,
-    database,
-    // This refuses before the body is read. It returns whose quota the file counts against.
-    (state, tx) => {
-      access.own_piece(state, tx, id).check_can_put(name)
-      tx.user_id
-    },
-    (state, tx, file) => {
+    (state, tx) => access.own_piece(state, tx, id).check_can_put(name),
+  )
+  response = sample_files.receive(request, edit out, file => {
+    database.change(rules.caller(caller), (state, tx) => {
+      state.finish_upload(file.id)
       var piece = access.own_piece(state, tx, id)
       status: u16 = if piece.channels.has(name) { 200 } else { 201 }
       channel = Channel { direction: Direction { azimuth, elevation }, offset, file }
       piece.put_channel(name, channel)
       state.pieces.put(id, Private(tx.user_id, piece))
       http.json_of(status, pieces.describe_channel(piece, name, channel))
-    },
-  )
+    })
+  })
+
+  out.send(response)
 }
 
+// This serves no ranges, since the channel could be replaced between two of them.
 fn download(caller: SignedIn<Text>, edit out: http.Stream, request: Request, id: Str, name: Str) {
   file = database.read(request, state => {
     error.found(access.visible_piece(state, caller, id).channels.get(name)).file
   })
 
-  folder = database.upload_folder()
-  attachments.send(request, folder, file, "application/octet-stream", "{name}.raw", edit out)
+  out.send_with(http.download("{name}.raw", []), to => {
+    to.set_length(file.size)
+    for from in 0..file.size by block_size {
+      to.add(sample_files.read(file, from, min(from + block_size, file.size)))
+    }
+  })
 }
 
 fn delete(caller: SignedIn<Text>, request: Request, id: Str, name: Str) -> http.Response {

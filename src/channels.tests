@@ -1,7 +1,7 @@
 import codec
 import sha256
 import tasks
-import server/scenarios { power_loss, start }
+import server/scenarios { count_files_containing, day, power_loss, set_disk_fault, start, wait }
 import ./helpers { add_piece, sign_up, upload, with_server }
 
 with scenarios
@@ -62,9 +62,41 @@ test "whatever fails during uploads at the same time, each acknowledged one is k
     replies = simulate(() => tasks.map_index(3, i => upload(ann, piece, "{i}", 0, 0, "sample {i}")))
     power_loss()
     start([])
+    wait(day)
     for i, reply in replies {
       saved = ann.get("/pieces/{piece}/channels/{i}")
       if reply.end is :status(201) or saved.status() != 404 { expect saved.body == "sample {i}" }
+
+      // By now, any other has left nothing on the disk.
+      expect count_files_containing("sample {i}") == if saved.status() == 200 { 1 } else { 0 }
     }
+  })
+}
+
+test "the file of a refused, replaced or removed channel is soon deleted" {
+  with_server(() => {
+    ann = sign_up("ann")
+    piece = add_piece(ann)
+    expect upload(ann, piece, "left", 0, 0, "refused").status() == 400
+    for (name, samples) in [("left", "replaced"), ("left", "retained"), ("right", "removed!")] {
+      _ = upload(ann, piece, name, 0, 0, samples)
+    }
+
+    _ = ann.delete("/pieces/{piece}/channels/right")
+    wait(10s)
+    expect ["refused", "replaced", "removed!"].all(samples => count_files_containing(samples) == 0)
+    expect ann.get("/pieces/{piece}/channels/left").body == "retained"
+  })
+}
+
+test "an upload to a full disk is refused, and leaves the channel as it was" {
+  with_server(() => {
+    ann = sign_up("ann")
+    piece = add_piece(ann)
+    _ = upload(ann, piece, "left", 0, 0, "ab")
+    set_disk_fault(:full)
+    expect upload(ann, piece, "left", 0, 0, "cd").status() == 507
+    set_disk_fault(:ok)
+    expect ann.get("/pieces/{piece}/channels/left").body == "ab"
   })
 }

@@ -2,16 +2,11 @@
 import codec
 import error
 import sha256
-import server/attachments
-import server/blobs
 import ./arrangement { Arrangement }
 import ./interleave { Layout, Span, Track }
-import ./piece { Piece }
-import ./state { database }
+import ./piece { Piece, SampleFile }
+import ./sample_files { block_size }
 import ./wav
-
-// How much is assembled at a time, which bounds the memory that a download takes.
-pub const block_size = 1 << 20
 
 pub table Container | media_type: Str {
   raw               | "application/octet-stream"
@@ -23,7 +18,7 @@ pub type ConcertFile {
   pub readonly container: Container,
   header: List<u8>,
   layout: Layout,
-  sources: List<attachments.File?>,
+  sources: List<SampleFile?>,
 }
 
 pub fn ConcertFile.new(arranged: Arrangement, container: Container) -> ConcertFile {
@@ -82,22 +77,14 @@ fn ConcertFile.read_block(self, bytes: Span) -> List<u8> {
   var excerpts = List<List<u8>>()
   for output, source in @sources {
     needed = @layout.needed(output, bytes)
-    excerpts.push(if source is some(file) and needed.size() > 0 { read(file, needed) } else { [] })
+    excerpts.push(
+      if source is some(file) and needed.size() > 0 {
+        sample_files.read(file, needed.from, needed.upto)
+      } else {
+        []
+      }
+    )
   }
 
   @layout.assemble(bytes, excerpts)
-}
-
-// This fails if the channel has been deleted since the download began.
-fn read(file: attachments.File, bytes: Span) -> List<u8> {
-  var excerpt = List<u8>()
-  excerpt.reserve(bytes.size())
-  blobs.read(
-    database.upload_folder(),
-    file.blob,
-    bytes.from,
-    bytes.upto,
-    chunk => excerpt.extend(chunk),
-  )
-  excerpt
 }

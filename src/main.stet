@@ -4,7 +4,6 @@
 import cores
 import settings
 import system
-import server/attachments
 import server/auth
 import server/config
 import server/http
@@ -14,9 +13,9 @@ import server/saved_state
 import ./access
 import ./accounts
 import ./channels
-import ./concert_file
 import ./concerts
 import ./pieces
+import ./sample_files
 import ./state { database }
 import ./venues
 
@@ -24,6 +23,7 @@ import ./venues
 claim never uses private_rows.read_as except [
   access.read_piece,
   access.own_piece,
+  state.State.add_to_change,
   state.State.rules,
 ]
 
@@ -33,6 +33,7 @@ fn add_routes(edit router: http.Router<Text>) {
   channels.add_routes(edit router)
   venues.add_routes(edit router)
   concerts.add_routes(edit router)
+  sample_files.add_upkeep(edit router)
   router.health("/healthz", () => true)
 }
 
@@ -49,27 +50,28 @@ fn main() {
   http_config = http.Config {
     max_body: 65_536,
     // A download holds a block, the excerpts that it's made from, and the copy that's being sent.
-    expected_memory_per_long_call: 3 * concert_file.block_size,
+    expected_memory_per_long_call: 3 * sample_files.block_size,
     calls_per_tenant: 300,  // enough to upload every channel of a piece at once
     logged_params: ["id"],  // The log shows each write's :id, so it mustn't be a secret.
   }
 
   // Check the settings first, since opening the data may upgrade it, and that can't be undone.
   http_config.validate(host)
-  files = attachments.Options { max_bytes_per_owner: 256 << 30 }
-  with saved_state.Store = database.open(saved_state.Options { files }) {
-    // Up to four cores serve requests. They share what's provided above, and each has its own
-    // copy of anything that's created inside this call.
-    cores.each(config.core_count(port), _ => {
-      http.serve(
-        host,
-        port,
-        http_config,
-        sign_in,
-        http.coded_errors,
-        add_routes,
-        store: database.upkeep(),
-      )
-    })
+  with saved_state.Store = database.open() {
+    with settings.Given = settings.give(sample_files.open_folder()) {
+      // Up to four cores serve requests. They share what's provided above, and each has its own
+      // copy of anything that's created inside this call.
+      cores.each(config.core_count(port), _ => {
+        http.serve(
+          host,
+          port,
+          http_config,
+          sign_in,
+          http.coded_errors,
+          add_routes,
+          store: database.upkeep(),
+        )
+      })
+    }
   }
 }

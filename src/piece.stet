@@ -1,6 +1,5 @@
 // A composer's piece. All of its channels share one sample rate and format.
 import error
-import server/attachments
 import ./direction { Direction }
 import ./samples { Offset, SampleFormat, SampleRate }
 
@@ -9,7 +8,10 @@ pub const max_channels = 256
 pub type Title = Text where 1 <= it.char_count() <= 200
 pub type ChannelName = Text where 1 <= it.char_count() <= 100
 
-pub data Channel { direction: Direction, offset: Offset, file: attachments.File }
+// `id` is the file's name on disk, and is never used for another.
+pub data SampleFile { id: Text, size: Size, sha256: Text }
+
+pub data Channel { direction: Direction, offset: Offset, file: SampleFile }
 
 pub data Piece {
   title: Title,
@@ -21,7 +23,7 @@ pub data Piece {
 }
 
 pub fn Piece.sample_count(self, channel: Channel) -> Size {
-  channel.file.blob.size / @sample_format.width
+  channel.file.size / @sample_format.width
 }
 
 pub fn Piece.check_has_channels(self) {
@@ -46,7 +48,7 @@ pub fn Piece.check_can_put(self, name: Str) {
 // Adds a channel, or replaces the one that has this name.
 pub fn Piece.put_channel(edit self, name: Str, take channel: Channel) {
   @check_can_put(name)
-  size = channel.file.blob.size
+  size = channel.file.size
   is_whole = size > 0 and size % @sample_format.width == 0
   error.check(is_whole, "the body has to be one or more whole samples", code: "bad_samples")
   @channels[name] = channel

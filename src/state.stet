@@ -1,10 +1,13 @@
 // The stored data, and the rules that every change to it has to pass.
+import error
+import server/jobs
 import server/private_rows { Private }
 import server/saved_state { Tx }
 import server/store
 import ./piece { Piece }
 import ./venue { Venue }
 
+const max_bytes_per_member = 256 << 30
 const max_pieces_per_member = 1_000
 const max_venues_per_member = 200
 
@@ -17,20 +20,40 @@ pub VenueIndexes is store.Indexes<Text, VenueRow> {
   fn add_keys(edit self, _id: Text, row: VenueRow) { @technician.add(row.technician) }
 }
 
-pub data PieceIndexes { composer: store.Index<Text>, published_title: store.Index<Text> }
+pub data PieceIndexes {
+  composer: store.Index<Text>,
+  published_title: store.Index<Text>,
+  file: store.Index<Text>,
+  bytes_by_composer: store.Index<Text>,
+}
 
 pub PieceIndexes is store.Indexes<Text, Private<Piece>> {
   fn add_keys(edit self, _id: Text, stored: Private<Piece>) {
     @composer.add(stored.owner)
     piece = stored.read_for_index(@published_title)
     if piece.is_published { @published_title.add(piece.title) }
+    channels = stored.read_for_index(@file).channels
+    for _, channel in channels { @file.add_unique(channel.file.id) }
+    @bytes_by_composer.add_amount(stored.owner, channels.values().sum(channel => channel.file.size))
   }
 }
+
+pub data UploadIndexes { deadline: store.Due }
+
+pub UploadIndexes is store.Indexes<Text, Moment> {
+  fn add_keys(edit self, _id: Text, deadline: Moment) { @deadline.add(deadline) }
+}
+
+// The ids of sample files that are to be removed from the disk.
+pub data Removals {}
+pub Removals is jobs.Queue { name = "removals" }
 
 pub type State {
   // A piece's owner is its composer. Handlers can only look inside one through access.stet.
   pub pieces: store.Table<Text, Private<Piece>, store.InMemory, PieceIndexes> = store.Table(),
   pub venues: store.Table<Text, VenueRow, store.InMemory, VenueIndexes> = store.Table(),
+  // The sample files that are still arriving, each with the time to give up on it.
+  pub uploads: store.Table<Text, Moment, store.InMemory, UploadIndexes> = store.Table(),
 }
 
 pub State is store.Tables
@@ -39,18 +62,55 @@ pub const database = saved_state.Database<State>.new()
 
 // Deletes what a removed member owned. The library calls it as that member.
 pub fn State.remove_member(edit self, edit tx: Tx, _member_id: Str) {
-  State { pieces: _, venues: _ } = self  // A new table won't compile until it's listed here.
-  for id in @pieces.all_with_key(it => it.composer, tx.user_id).keys() { @pieces.remove(id) }
+  // A new table won't compile until it's listed here.
+  State { pieces: _, venues: _, uploads: _ } = self
+  for id in @pieces.all_with_key(it => it.composer, tx.user_id).keys() {
+    if @pieces.get(id)?.owner != tx.user_id { panic("pieces are indexed by their composer") }
+    @pieces.remove(id)
+  }
+
   for id in @venues.all_with_key(it => it.technician, tx.user_id).keys() { @venues.remove(id) }
+}
+
+// An upload that has been abandoned can't be finished, since its file may be gone.
+pub fn State.finish_upload(edit self, file_id: Str) {
+  if not @uploads.has(file_id) { fail error.unavailable("the upload took too long") }
+  @uploads.remove(file_id)
+}
+
+// This is also safe after a change that may or may not have finished the upload.
+pub fn State.abandon_upload(edit self, edit tx: Tx, file_id: Text) {
+  tx.allow_when_full()
+  @uploads.remove(file_id)
+  @remove_if_unused(edit tx, file_id)
+}
+
+fn State.remove_if_unused(self, edit tx: Tx, file_id: Str) {
+  if @pieces.count_by(it => it.file, file_id) == 0 { Removals {}.add(edit tx, "files", file_id) }
 }
 
 pub State is saved_state.Stored {
   keeps_members = true
-  keeps_files = true
+  keeps_jobs = true
+
+  // Whichever route replaces or deletes a channel, its file is removed once that has been saved.
+  fn add_to_change(before: State, edit after: State, edit tx: Tx) {
+    var file_ids = List<Text>()
+    _ = after.pieces.all_changes(before.pieces, (_, old_row, _) => {
+      if old_row?.read(private_rows.read_as(tx.user_id)) is some(piece) {
+        for _, channel in piece.channels { file_ids.push(channel.file.id) }
+      }
+
+      true
+    })
+
+    for file_id in file_ids { after.remove_if_unused(edit tx, file_id) }
+  }
 
   // This runs after every change, whichever route made it. If a rule is broken, nothing is saved.
   fn rules(before: State, after: State, edit tx: Tx) {
-    State { pieces, venues } = after  // A new table won't compile until it's listed here.
+    // A new table won't compile until it's listed here.
+    State { pieces, venues, uploads: _ } = after
 
     only_own_pieces = pieces.all_old_rows(before.pieces, row => row.owner == tx.user_id)
       and pieces.all_new_values(before.pieces, row => row.owner, id => id == tx.user_id)
@@ -72,6 +132,12 @@ pub State is saved_state.Stored {
       "a member has at most 1,000 pieces",
       pieces.count_by(it => it.composer, tx.user_id) <= max_pieces_per_member,
       message: "You have too many pieces.",
+    )
+
+    tx.guard_rule(
+      "a member has at most 256 GiB of samples",
+      pieces.sum_by(it => it.bytes_by_composer, tx.user_id) <= max_bytes_per_member,
+      message: "You have no room for more samples.",
     )
 
     only_own_venues = venues.all_old_rows(before.venues, row => row.technician == tx.user_id)

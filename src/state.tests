@@ -1,5 +1,7 @@
 // These tests break each rule in `State.rules` on purpose. The routes never do, so nothing else
 // would notice if a rule were weakened or removed.
+import ./direction { Direction }
+import ./piece { Channel, SampleFile }
 
 // Returns whether the rules let `user_id` make this edit to what Ann has saved.
 fn is_allowed(user_id: Str, make_edit: fn(edit State)) -> Bool {
@@ -43,6 +45,22 @@ test "a published piece can only be withdrawn or deleted" {
 test "a member has at most 1,000 pieces" {
   expect is_allowed("ann", state => for i in 2..1_000 { put_piece(edit state, "{i}", "ann") })
   expect not is_allowed("ann", state => for i in 2..1_001 { put_piece(edit state, "{i}", "ann") })
+}
+
+fn put_samples(edit state: State, size: Size) {
+  var piece = rain()
+  piece.channels["solo"] = Channel {
+    direction: Direction { azimuth: 0.0, elevation: 0.0 },
+    offset: 0,
+    file: SampleFile { id: "solo", size, sha256: "" },
+  }
+
+  state.pieces.put("draft", Private("ann", piece))
+}
+
+test "a member has at most 256 GiB of samples" {
+  expect is_allowed("ann", state => put_samples(edit state, 256 << 30))
+  expect not is_allowed("ann", state => put_samples(edit state, (256 << 30) + 2))
 }
 
 test "only its technician can change a venue" {

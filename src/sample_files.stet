@@ -1,0 +1,92 @@
+// Keeps each channel's samples in a file of its own, which never changes once it's written.
+//
+// An upload is listed in the store before its file is made, and the file is synced before a piece
+// refers to it. So a crash loses nothing that was acknowledged, and leaves no file behind for good.
+import codec
+import error
+import file_changes
+import io
+import settings
+import sha256
+import server/http
+import server/jobs { Queue }
+import server/rules
+import ./piece { SampleFile }
+import ./state { database, Removals, State }
+
+pub const upload_time_limit = 8h
+
+// How much is read or assembled at a time, which bounds the memory that a download takes.
+pub const block_size = 1 << 20
+
+pub type Folder { path: Path }
+
+// Call this once the store is open, since that shows that no other server is using the folder.
+pub fn open_folder() -> Folder {
+  data = settings.path("DATA") else "data"
+  path: Path = "{data}/channels"
+  io.make_folders(path)
+  _ = file_changes.remove_temps(path)
+  Folder { path }
+}
+
+fn path_of(id: Str) -> Path { "{settings.Given<Folder>.get().path}/{id}" }
+
+pub fn add_upkeep(edit router: http.Router<Text>) {
+  router.background(() => Removals {}.run_calls(database, :one_peer, remove))
+  router.background(() => {
+    jobs.when_due(database, s => s.uploads.times(it => it.deadline), State.abandon_upload)
+  })
+}
+
+fn remove(job: jobs.Job<Text>) {
+  io.remove(path_of(job.value)) catch e { fail e.error() }
+}
+
+// Saves the request's body, and passes the file to `keep`, which has to call `State.finish_upload`
+// in the change that puts it in a piece. If that doesn't happen, the file is removed.
+pub fn receive(
+  request: http.Request,
+  edit out: http.Stream,
+  keep: fn(SampleFile) -> http.Response fails error.Error,
+) -> http.Response {
+  id = database.change(rules.no_caller(), (state, tx) => {
+    new_id = tx.new_id()
+    state.uploads.insert(new_id, tx.now + upload_time_limit + 1h)
+    new_id
+  })
+
+  keep(save_body(id, request, edit out)) catch e {
+    // If this fails too, the upload is abandoned at its deadline.
+    as_cleanup(() => {
+      database.change(rules.no_caller(), (state, tx) => state.abandon_upload(edit tx, id))
+    }) catch _ {}
+
+    fail e
+  }
+}
+
+fn save_body(id: Str, request: http.Request, edit out: http.Stream) -> SampleFile {
+  var hash = sha256.Sha256.new()
+  io.save_with(path_of(id), add => out.each_chunk(request, chunk => {
+    hash.add(chunk)
+    add(chunk)
+  })) catch io.Error(e) {
+    fail e.no_effect_error()
+  }
+
+  SampleFile { id, size: hash.size(), sha256: codec.hex(hash.digest()) }
+}
+
+// Returns these bytes of the file. It fails with 503 if the file has been removed, as it may be
+// while a download is under way.
+pub fn read(file: SampleFile, from: Size, upto: Size) -> List<u8> {
+  var bytes = List.filled(upto - from, u8(0))
+  count = io.open(path_of(file.id)).read_at(from, edit bytes) catch e {
+    if e.reason is :missing { fail error.unavailable("a channel's file is gone") }
+    fail e.error()
+  }
+
+  if count < bytes.size { fail error.other("a channel's file is shorter than it was") }
+  bytes
+}
