@@ -100,3 +100,16 @@ test "an upload to a full disk is refused, and leaves the channel as it was" {
     expect ann.get("/pieces/{piece}/channels/left").body == "ab"
   })
 }
+
+test "an upload whose file can't be finished leaves nothing behind, even without a restart" {
+  set_time_limit(120s)
+  with_server(() => {
+    ann = sign_up("ann")
+    piece = add_piece(ann)
+    reply = simulate(() => upload(ann, piece, "left", 0, 0, "unfinished"))
+    wait(day)
+    is_saved = ann.get("/pieces/{piece}").int_at("channels.size") == 1
+    if reply.end is :status(201) { expect is_saved }
+    expect count_files_containing("unfinished") == if is_saved { 1 } else { 0 }
+  })
+}

@@ -4,7 +4,6 @@
 // refers to it. So a crash loses nothing that was acknowledged, and leaves no file behind for good.
 import codec
 import error
-import file_changes
 import io
 import settings
 import sha256
@@ -21,12 +20,10 @@ pub const block_size = 1 << 20
 
 pub type Folder { path: Path }
 
-// Call this once the store is open, since that shows that no other server is using the folder.
 pub fn open_folder() -> Folder {
   data = settings.path("DATA") else "data"
   path: Path = "{data}/channels"
   io.make_folders(path)
-  _ = file_changes.remove_temps(path)
   Folder { path }
 }
 
@@ -66,12 +63,18 @@ pub fn receive(
   }
 }
 
+// This writes straight to the file's own name, so that abandoning the upload removes all of it.
 fn save_body(id: Str, request: http.Request, edit out: http.Stream) -> SampleFile {
   var hash = sha256.Sha256.new()
-  io.save_with(path_of(id), add => out.each_chunk(request, chunk => {
-    hash.add(chunk)
-    add(chunk)
-  })) catch io.Error(e) {
+  {
+    file = io.open_to_write(path_of(id))
+    out.each_chunk(request, chunk => {
+      hash.add(chunk)
+      file.add(chunk)
+    })
+
+    file.sync()
+  } catch io.Error(e) {
     fail e.no_effect_error()
   }
 
