@@ -125,6 +125,26 @@ test "a WAV file is a header, the same samples and padding, wherever it's split"
   })
 }
 
+test "a WAV file tells a player the piece's own rate, sample size and kind of number" {
+  // WAV's code for integers is 1, and its code for floats is 3.
+  formats = [("s16le", 16, 1), ("s24le", 24, 1), ("s32le", 32, 1), ("f32le", 32, 3)]
+  with_server(() => {
+    ann = sign_up("ann")
+    venue = add_venue(ann, [0, none, 180])
+    for (sample_format, bits, code) in formats {
+      for rate in [1, 44_100, 96_000, 768_000] {
+        piece = add_piece(ann, sample_format, rate)
+        _ = upload(ann, piece, "solo", 0, 0, "twelve bytes")
+        wav = ann.get(ann.get("/pieces/{piece}/venues/{venue}").text_at("wav.path")).bytes()
+        frame_size = 3 * bits / 8
+        expect wav[8..16] == "WAVEfmt " and wav.le16(22) == 3 and wav.le16(32) == u16(frame_size)
+        expect wav.le32(24) == u32(rate) and wav.le32(28) == u32(rate * frame_size)
+        expect wav.le16(34) == u16(bits) and wav.le16(38) == u16(bits) and wav.le32(44) == u32(code)
+      }
+    }
+  })
+}
+
 test "a file's address outlasts a restart, and any edit that leaves its bytes alone" {
   with_server(() => {
     (piece, tom) = (publish_duet(sign_up("ann")), sign_up("tom"))

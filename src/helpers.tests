@@ -29,11 +29,11 @@ pub fn add_venue(technician: TestClient, azimuths: [Int?]) -> Text {
   technician.post("/venues", venue_json("Hall of {technician.name}", azimuths)).text_at("id")
 }
 
-// Starts a piece at 48 kHz, and returns its id.
-pub fn add_piece(composer: TestClient, sample_format: Str = "s16le") -> Text {
+// Starts a piece, and returns its id.
+pub fn add_piece(composer: TestClient, sample_format: Str = "s16le", rate: Int = 48_000) -> Text {
   piece = json.object()
     .put("title", "Rain by {composer.name}")
-    .put("sample_rate", 48_000)
+    .put("sample_rate", rate)
     .put("sample_format", sample_format)
   composer.post("/pieces", piece.finish()).text_at("id")
 }
