@@ -1,6 +1,8 @@
 import tasks
 import server/scenarios { Reply, TestClient, becomes_true, count_files_containing, kill, start }
-import ./helpers { add_piece, add_venue, sign_up, upload, venue_json, with_server }
+import ./helpers {
+  add_piece, add_venue, file_path, get_range, sign_up, upload, venue_json, with_server,
+}
 
 with scenarios
 
@@ -63,14 +65,6 @@ test "only its composer can arrange a draft, once it has a channel" {
     expect ann.get(path).status() == 200 and tom.get(path).status() == 404
     expect ann.get("/pieces/{piece}/venues/nowhere").status() == 404
   })
-}
-
-fn file_path(member: TestClient, piece: Str, venue: Str) -> Text {
-  member.get("/pieces/{piece}/venues/{venue}").text_at("raw.path")
-}
-
-fn get_range(member: TestClient, path: Str, range: Str) -> Reply {
-  member.with_header("range", "bytes={range}").get(path)
 }
 
 // The duet on outputs that are right, unused and left. Each dot stands for a zero byte.

@@ -1,5 +1,6 @@
 // What the scenes share. They run the real server on a simulated network, disk and clock.
 import json
+import random
 import server/scenarios { Reply, TestClient, anonymous, as_user }
 import ./main
 
@@ -48,4 +49,19 @@ pub fn upload(
 ) -> Reply {
   path = "/pieces/{piece}/channels/{name}?azimuth={azimuth}&offset={offset}"
   composer.call_with_bytes("PUT", path, samples)
+}
+
+// Samples that don't repeat, so any that are out of place show.
+pub fn noise(seed: u64, size: Size) -> List<u8> {
+  var rng = random.new(seed)
+  List.filled_by(size, _ => u8(rng.below(256)))
+}
+
+// The address of the piece's raw file for this venue.
+pub fn file_path(member: TestClient, piece: Str, venue: Str) -> Text {
+  member.get("/pieces/{piece}/venues/{venue}").text_at("raw.path")
+}
+
+pub fn get_range(member: TestClient, path: Str, range: Str) -> Reply {
+  member.with_header("range", "bytes={range}").get(path)
 }
