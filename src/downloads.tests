@@ -1,7 +1,11 @@
 // Downloads that take several blocks, and what may happen to their channels meanwhile.
 import json
-import server/scenarios { Reply, TestClient, remove_file, stored_rows, write_file }
-import ./helpers { add_piece, add_venue, file_path, get_range, noise, sign_up, upload, with_server }
+import server/scenarios {
+  Reply, TestClient, remove_file, stored_rows, wait, write_bytes_until, write_file,
+}
+import ./helpers {
+  add_piece, add_venue, file_path, get_range, noise, sign_up, upload, venue_json, with_server,
+}
 import ./sample_files { block_size }
 
 with scenarios
@@ -76,5 +80,85 @@ test "a channel whose file is missing isn't served, until the file is restored" 
     for path in paths { expect ann.get(path).status() == 503 }
     write_file(solo_file(), "L1L2")
     for path in paths { expect ann.get(path).body == "L1L2" }
+  })
+}
+
+// Asks for the path and reads nothing, so that the server is held up in its first block. After
+// `meanwhile`, this reads until the server hangs up, and returns the body.
+fn download_around(member: TestClient, path: Str, meanwhile: fn()) -> List<u8> {
+  headers = member.headers.map(((name, value)) => "{name}: {value}\r\n").join("")
+  request = "GET {path} HTTP/1.1\r\nhost: 127.0.0.1\r\nconnection: close\r\n{headers}\r\n"
+  expect write_bytes_until("slow", request, 0s, _ => true).bytes().is_empty()
+  wait(1s)
+
+  meanwhile()
+  wait(40s)  // This is long enough for files to be removed, and for the caller to be checked again.
+  received = write_bytes_until("slow", "", 1m, reply => reply.is_closed()).bytes()
+  (head, body) = received.cut_bytes("\r\n\r\n")
+  expect head.starts_with("HTTP/1.1 200")
+  copy body else []
+}
+
+// Publishes a long channel on the left and one sample on the right. Returns the piece, and its
+// file for speakers that are left and right.
+fn publish_long_and_short(composer: TestClient) -> (Text, List<u8>) {
+  (piece, long) = (add_piece(composer, "s24le"), noise(1, long_size / 6 * 3))
+  _ = upload(composer, piece, "long", 30, 0, long)
+  _ = upload(composer, piece, "short", -30, 0, "abc")
+  _ = composer.post("/pieces/{piece}/publish", "")
+  var file = List<u8>()
+  for sample in long.chunks(3) {
+    file.extend(concat([sample, if file.is_empty() { "abc" } else { "\0\0\0" }]))
+  }
+
+  (piece, file)
+}
+
+type Harmless = rewire | delete_venue | withdraw | replace_finished_channel
+
+test "a download that has begun goes on unchanged if it keeps the channels that it still needs" {
+  change = each(Harmless.all)
+  with_server(() => {
+    (ann, tom) = (sign_up("ann"), sign_up("tom"))
+    ((piece, file), venue) = (publish_long_and_short(ann), add_venue(tom, [30, -30]))
+    path = file_path(tom, piece, venue)
+    body = download_around(tom, path, () => {
+      reply = match change {
+        :rewire => tom.put("/venues/{venue}", venue_json("Hall", [-30, 30]))
+        :delete_venue => tom.delete("/venues/{venue}")
+        :withdraw => ann.post("/pieces/{piece}/withdraw", "")
+        :replace_finished_channel => {
+          _ = ann.post("/pieces/{piece}/withdraw", "")
+          upload(ann, piece, "short", -30, 9, "xyz")
+        }
+      }
+
+      expect reply.status() < 300
+    })
+
+    expect body.size == file.size and file.starts_with(body)
+    expect tom.get(path).status() == if change is :rewire { 410 } else { 404 }
+  })
+}
+
+type Harmful = replace_channel | delete_channel | delete_piece
+
+test "a download breaks off, with no wrong byte, if a channel that it still needs goes" {
+  change = each(Harmful.all)
+  with_server(() => {
+    (ann, tom) = (sign_up("ann"), sign_up("tom"))
+    (piece, file) = publish_long_and_short(ann)
+    body = download_around(tom, file_path(tom, piece, add_venue(tom, [30, -30])), () => {
+      _ = ann.post("/pieces/{piece}/withdraw", "")
+      reply = match change {
+        :replace_channel => upload(ann, piece, "long", 30, 0, noise(2, file.size / 2))
+        :delete_channel => ann.delete("/pieces/{piece}/channels/long")
+        :delete_piece => ann.delete("/pieces/{piece}")
+      }
+
+      expect reply.status() < 300
+    })
+
+    expect 0 < body.size < file.size and file.starts_with(body)
   })
 }
