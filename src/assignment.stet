@@ -21,13 +21,33 @@ spec fn has_no_repeats(speakers: [Size]) -> Bool {
   }
 }
 
-spec fn cost_of(costs: Costs, channel: Int, speaker: Int) -> Int {
+pub spec fn cost_of(costs: Costs, channel: Int, speaker: Int) -> Int {
   row = costs.get(channel) else return 0
   Int(row.get(speaker) else 0)
 }
 
 pub spec fn total_cost(costs: Costs, speakers: [Size]) -> Int {
   range_list(0, speakers.size).sum(channel => cost_of(costs, channel, speakers[channel]))
+}
+
+// Whether swapping two speakers would keep the total of these two costs, and lower the larger.
+pub spec fn swap_evens_out(now: (Int, Int), swapped: (Int, Int)) -> Bool {
+  swapped.0 + swapped.1 == now.0 + now.1 and max(swapped.0, swapped.1) < max(now.0, now.1)
+}
+
+spec fn is_even_pair(costs: Costs, speakers: [Size], a: Int, b: Int) -> Bool {
+  (of_a, of_b) = (speakers.get(a) else 0, speakers.get(b) else 0)
+  not swap_evens_out(
+    (cost_of(costs, a, of_a), cost_of(costs, b, of_b)),
+    (cost_of(costs, a, of_b), cost_of(costs, b, of_a)),
+  )
+}
+
+// This is so of every pair among the first `count` channels.
+pub spec fn is_even(costs: Costs, speakers: [Size], count: Int) -> Bool {
+  every b in 0..count {
+    every a in 0..b { is_even_pair(costs, speakers, a, b) }
+  }
 }
 
 // Returns each channel's speaker, or none if there are too few speakers.
@@ -42,6 +62,8 @@ pub fn assign(costs: Costs, speaker_count: Size) -> List<Size>? {
       }
     }
   }
+
+  claim if result is some(speakers) { is_even(costs, speakers, speakers.size) }
 
   if speaker_count < costs.size { return none }
   var market = Market {
@@ -130,11 +152,21 @@ fn Market.add_next_channel(edit self, costs: Costs) {
 // Otherwise a tie could send one channel past its neighbor, and reverse left and right. The prices
 // suit every cheapest assignment, so they stay as they are.
 fn Market.even_out(edit self, costs: Costs) {
+  claim is_even(costs, @speakers, @speakers.size)
+
   var has_swapped = true
   while has_swapped {
+    invariant has_swapped or is_even(costs, @speakers, @speakers.size)
+
     has_swapped = false
     for b in 0..@speakers.size {
+      invariant has_swapped or is_even(costs, @speakers, b)
+
       for a in 0..b {
+        invariant has_swapped or is_even(costs, @speakers, b)
+        invariant has_swapped
+          or every earlier in 0..a { is_even_pair(costs, @speakers, earlier, b) }
+
         (of_a, of_b) = (@speakers[a], @speakers[b])
         if is_more_even((costs[a][of_b], costs[b][of_a]), than: (costs[a][of_a], costs[b][of_b])) {
           @speakers.swap(a, b)

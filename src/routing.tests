@@ -59,3 +59,26 @@ test "no other routing changes the directions less" (intended: FewChannels, outp
 
   expect total == least
 }
+
+// A direction on the horizon, as on a clock's face. With so few, totals often tie.
+type Hour = Int where 0 <= it < 12
+
+fn hours_between(a: Int, b: Int) -> Int { min((a - b).abs(), 12 - (a - b).abs()) }
+
+test "no swap keeps the total and lowers the larger change" (
+  intended: [Hour; 5],
+  speakers: [Hour; 6],
+) {
+  played = route_on_ring(intended.map(hour => 30 * hour), speakers.map(hour => some(30 * hour)))
+    else panic("there are enough speakers")
+  pairs = List.filled_by(6, output => played[output].map(i => (intended[i], speakers[output])))
+  for (a, of_a) in pairs.filter_map(pair => pair) {
+    for (b, of_b) in pairs.filter_map(pair => pair) {
+      now = (hours_between(a, of_a), hours_between(b, of_b))
+      swapped = (hours_between(a, of_b), hours_between(b, of_a))
+      if swapped.0 + swapped.1 == now.0 + now.1 {
+        expect max(swapped.0, swapped.1) >= max(now.0, now.1)
+      }
+    }
+  }
+}
