@@ -7,6 +7,9 @@
 - **Can a venue be unsuitable because of where its speakers are?** The spec gives no largest change
   of direction, so only a venue with too few speakers is unsuitable. An arrangement reports each
   channel's change, for the technician to judge.
+- **May the least total put two neighbors the wrong way round?** It can, once they're off the
+  horizon. Take channels at 0 and 30 degrees and speakers at 30 and 60, all 30 degrees up. It's a
+  little shorter to leave the second where it is and move the first past it, so the server does.
 
 ## Rules that must always hold
 1. My samples reach the loudspeaker exactly as I uploaded them, and everything else is silence.
@@ -20,7 +23,8 @@
    play it.
 
 ## Other rules
-- A change of direction is the angle on the sphere, to a millionth of a degree. Distance isn't used.
+- A change of direction is the angle on the sphere. It's rounded to a millionth of a degree, and so
+  are the two directions before it's measured. Distance isn't used.
 - Where swapping two channels' speakers would leave the total the same, the larger of their two
   changes is kept as small as it can be. Other ties always go the same way for the same inputs.
 - The file starts at offset 0, so silence before the earliest channel is kept.

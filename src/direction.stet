@@ -11,13 +11,17 @@ pub data Direction { azimuth: Azimuth, elevation: Elevation }
 // A direction as a point on the unit sphere.
 pub type Point { x: F64, y: F64, z: F64 }
 
+// Angles are whole millionths of a degree, so that totals can be compared exactly.
+const units_per_degree = 1_000_000.0
+
+// The direction is rounded first, so that angles along the horizon add up exactly. Otherwise their
+// own rounding could decide a tie, and reverse two neighboring channels.
 pub fn Direction.point(self) -> Point {
-  (around, up) = (@azimuth.to_radians(), @elevation.to_radians())
+  (around, up) = (to_whole_units(@azimuth).to_radians(), to_whole_units(@elevation).to_radians())
   Point { x: around.cos() * up.cos(), y: around.sin() * up.cos(), z: up.sin() }
 }
 
-// Angles are whole millionths of a degree, so that totals can be compared exactly.
-const units_per_degree = 1_000_000.0
+fn to_whole_units(angle: F64) -> F64 { (angle * units_per_degree).round() / units_per_degree }
 
 pub fn degrees(angle: Int) -> F64 { F64(angle) / units_per_degree }
 

@@ -26,3 +26,19 @@ test "an angle is the same both ways, and no detour is shorter" (
   // Each angle is rounded, so the detour may seem one unit shorter.
   expect from.angle_to(to) <= from.angle_to(by_way_of) + by_way_of.angle_to(to) + 1
 }
+
+// The spherical law of cosines, which is only precise away from 0 and 180 degrees.
+test "an angle agrees with another formula" (a: Direction, b: Direction) {
+  (up_a, up_b) = (a.elevation.to_radians(), b.elevation.to_radians())
+  apart = (a.azimuth - b.azimuth).to_radians()
+  cosine = up_a.sin() * up_b.sin() + up_a.cos() * up_b.cos() * apart.cos()
+  expected = cosine.clamp(-1.0, 1.0).acos().to_degrees()
+  expect (degrees(a.point().angle_to(b.point())) - expected).abs() <= 0.000_005
+}
+
+type Millionths = Int where -360_000_000 <= it <= 360_000_000
+
+test "an angle along the horizon is exact" (a: Millionths, b: Millionths) {
+  apart = (a - b).abs() % 360_000_000
+  expect between(degrees(a), 0.0, degrees(b), 0.0) == degrees(min(apart, 360_000_000 - apart))
+}

@@ -82,3 +82,37 @@ test "no swap keeps the total and lowers the larger change" (
     }
   }
 }
+
+// From far right to far left, in sevenths of a degree, as on a ring of 7, 14 or 21 speakers.
+type Sevenths = Int where -630 <= it <= 630
+
+fn in_front(sevenths: Int) -> Direction {
+  Direction { azimuth: F64(sevenths) / 7.0, elevation: 0.0 }
+}
+
+// This is the harm that the rule for ties is there to prevent.
+test "in front of the audience, left and right are never reversed" (
+  intended: [Sevenths; 4],
+  speakers: [Sevenths; 5],
+) {
+  played = route(intended.map(in_front), speakers.map(speaker => some(in_front(speaker))))
+    else panic("there are enough speakers")
+  for a, on_a in played {
+    for b, on_b in played {
+      if (on_a, on_b) is (some(right), some(left)) and intended[right] < intended[left] {
+        expect speakers[a] <= speakers[b]
+      }
+    }
+  }
+}
+
+// Rounding each angle by itself once made the crossed routing cheaper, by a millionth of a degree.
+test "rounding doesn't reverse neighbors" {
+  speakers = [-3, 0, -3, 0, -3].map(sevenths => some(in_front(sevenths)))
+  played = route([22, 0, 22, 25].map(in_front), speakers) else panic("there are enough speakers")
+  expect played.find(1) is some(0 | 2 | 4) and played.find(3) is some(1 | 3)
+
+  // These are neighbors on a ring of 14 speakers.
+  expect route([0, 180].map(in_front), [180, 360].map(n => some(in_front(n)))) == [0, 1]
+  expect route([0, 180].map(in_front), [360, 540].map(n => some(in_front(n)))) == [0, 1]
+}
