@@ -36,3 +36,6 @@ pub fn Point.angle_to(self, other: Point) -> u32 {
   angle = (sine.atan2(cosine).to_degrees() * units_per_degree).round()
   u32(angle.to_int(0, 180_000_000) else panic("an angle is 0 to 180 degrees"))
 }
+
+// What claims mean by a change of direction.
+pub spec fn change(from: Direction, to: Direction) -> Int { from.point().angle_to(to.point()) }
