@@ -8,7 +8,68 @@ const max_u32 = 0xffff_ffff
 // A chunk of odd size is followed by a zero byte.
 pub fn padding(data_size: Size) -> Size { data_size % 2 }
 
+// The bits in a sample, and WAV's code for its kind of number. This goes by the format's name, so
+// that a slip in SampleFormat's table shows.
+pub spec fn bits_and_code(sample_format: SampleFormat) -> (Int, Int) {
+  match sample_format {
+    :s16le => (16, 1)
+    :s24le => (24, 1)
+    :s32le => (32, 1)
+    :f32le => (32, 3)
+  }
+}
+
+spec fn number_at(bytes: [u8], at: Int, size: Int) -> Int {
+  if 0 <= at <= at + size <= bytes.size { little_endian(bytes[at..at + size]) } else { -1 }
+}
+
+// What a player reads from the format chunk's fields, which begin at `at`.
+spec fn has_format(
+  bytes: [u8],
+  at: Int,
+  outputs: Int,
+  sample_format: SampleFormat,
+  rate: Int,
+) -> Bool {
+  (bits, code) = bits_and_code(sample_format)
+  number_at(bytes, at + 2, 2) == outputs
+    and number_at(bytes, at + 4, 4) == rate
+    and number_at(bytes, at + 8, 4) == rate * outputs * (bits / 8)
+    and number_at(bytes, at + 12, 2) == outputs * (bits / 8)
+    and number_at(bytes, at + 14, 2) == bits
+    and number_at(bytes, at + 18, 2) == bits
+    and number_at(bytes, at + 20, 4) == 0
+    and number_at(bytes, at + 24, 4) == code
+}
+
+// Whether the header gives this format, and the true sizes of the samples and of the whole file.
+pub spec fn describes(
+  bytes: [u8],
+  outputs: Int,
+  sample_format: SampleFormat,
+  rate: Int,
+  data_size: Int,
+) -> Bool {
+  riff_size = bytes.size - 8 + data_size + data_size % 2
+  if appears_at(bytes, "RIFF", 0) {
+    bytes.size == 80
+      and has_format(bytes, 20, outputs, sample_format, rate)
+      and number_at(bytes, 4, 4) == riff_size
+      and number_at(bytes, 76, 4) == data_size
+  } else {
+    appears_at(bytes, "RF64", 0)
+      and bytes.size == 116
+      and has_format(bytes, 56, outputs, sample_format, rate)
+      and number_at(bytes, 20, 8) == riff_size
+      and number_at(bytes, 28, 8) == data_size
+  }
+}
+
 pub fn header(layout: Layout, sample_format: SampleFormat, rate: SampleRate) -> List<u8> {
+  claim if layout.width == sample_format.width {
+    describes(result, layout.tracks.size, sample_format, rate, layout.size())
+  }
+
   (data_size, frame_count) = (layout.size(), layout.frame_count())
   format = chunk("fmt ", format_fields(layout, sample_format, rate))
 
@@ -42,6 +103,11 @@ pub fn header(layout: Layout, sample_format: SampleFormat, rate: SampleRate) -> 
 
 // The fields of WAVEFORMATEXTENSIBLE.
 fn format_fields(layout: Layout, sample_format: SampleFormat, rate: SampleRate) -> List<u8> {
+  claim result.size == 40
+  claim if layout.width == sample_format.width {
+    has_format(result, 0, layout.tracks.size, sample_format, rate)
+  }
+
   bits = u16(8 * layout.width)
   var fields = List<u8>()
   fields.put_le16(0xfffe)
