@@ -8,7 +8,7 @@ import ./access
 import ./direction { Azimuth, Direction, Elevation }
 import ./piece { Channel, ChannelName }
 import ./pieces
-import ./sample_files { block_size, upload_time_limit }
+import ./sample_files { upload_time_limit }
 import ./samples { max_channel_bytes, Offset }
 import ./state { database }
 
@@ -65,9 +65,7 @@ fn download(caller: SignedIn<Text>, edit out: http.Stream, request: Request, id:
 
   out.send_with(http.download("{name}.raw", []), to => {
     to.set_length(file.size)
-    for from in 0..file.size by block_size {
-      to.add(sample_files.read(file, from, min(from + block_size, file.size)))
-    }
+    _ = sample_files.write(file, edit to)
   })
 }
 

@@ -10,6 +10,7 @@ import sha256
 import server/http
 import server/jobs { Queue }
 import server/rules
+import ./body { Sent }
 import ./piece { SampleFile }
 import ./state { database, Removals, State }
 
@@ -81,9 +82,25 @@ fn save_body(id: Str, request: http.Request, edit out: http.Stream) -> SampleFil
   SampleFile { id, size: hash.size(), sha256: codec.hex(hash.digest()) }
 }
 
+// Whether every read of this file so far has agreed with `contents`, which may be shorter than
+// what was uploaded.
+pub spec fn holds(file: SampleFile, contents: [u8]) -> Bool {
+  every path_of(id) returned path { id != file.id or io.holds(path.display(), contents) }
+}
+
 // Returns these bytes of the file. It fails with 503 if the file has been removed, as it may be
 // while a download is under way.
 pub fn read(file: SampleFile, from: Size, upto: Size) -> List<u8> {
+  require from < upto
+  claim never uses files except [files.read]
+
+  // It never makes up a byte that the file doesn't have.
+  claim every contents: List<u8> {
+    if succeeds and holds(file, contents) {
+      upto <= contents.size and result == contents[from..upto]
+    }
+  }
+
   var bytes = List.filled(upto - from, u8(0))
   count = io.open(path_of(file.id)).read_at(from, edit bytes) catch e {
     if e.reason is :missing { fail error.unavailable("a channel's file is gone") }
@@ -92,4 +109,28 @@ pub fn read(file: SampleFile, from: Size, upto: Size) -> List<u8> {
 
   if count < bytes.size { fail error.other("a channel's file is shorter than it was") }
   bytes
+}
+
+// Adds the whole file to a download, a block at a time.
+pub fn write(file: SampleFile, edit to: http.BodyWriter) -> Sent {
+  claim never uses files except [files.read]
+  claim never uses http.BodyWriter.add except [Sent.add]
+  claim every contents: List<u8> {
+    if succeeds and holds(file, contents) {
+      file.size <= contents.size and result.bytes == contents[..file.size]
+    }
+  }
+
+  var sent = Sent()
+  for from in 0..file.size by block_size {
+    invariant every contents: List<u8> {
+      if holds(file, contents) {
+        min(from, file.size) <= contents.size and sent.bytes == contents[..min(from, file.size)]
+      }
+    }
+
+    sent.add(edit to, read(file, from, min(from + block_size, file.size)))
+  }
+
+  sent
 }

@@ -1,0 +1,18 @@
+// Keeps track of what has been added to a download, so that claims can say what it holds.
+import server/http { BodyWriter }
+
+// The bytes only exist in proofs, so this costs nothing.
+pub type Sent { pub readonly bytes: ProofOnly<List<u8>> }
+
+pub fn Sent.new() -> Sent { Sent { bytes: proof_only([]) } }
+
+pub fn Sent.add(edit self, edit to: BodyWriter, block: [u8]) {
+  claim if succeeds {
+    @bytes == old @bytes + block and BodyWriter.add(_, block) returned _
+  }
+
+  claim BodyWriter.add.calls.size <= 1
+
+  to.add(block)
+  @bytes = proof_only(@bytes + block)
+}
