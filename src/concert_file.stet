@@ -1,8 +1,9 @@
 // The virtual file of an arrangement. Its bytes are assembled from the stored channels on request.
 import codec
-import error
 import sha256
+import server/http { BodyWriter }
 import ./arrangement { Arrangement }
+import ./body { Sent }
 import ./interleave { Layout, Span, Track }
 import ./piece { Piece, SampleFile }
 import ./sample_files { block_size }
@@ -19,6 +20,29 @@ pub type ConcertFile {
   header: List<u8>,
   layout: Layout,
   sources: List<SampleFile?>,
+}
+  claim @sources.size == @layout.tracks.size
+  claim every output, source in @sources {
+    @layout.tracks[output].sample_count == (source?.size else 0) / @layout.width
+  }
+
+// The file's byte at this position, given the samples that were uploaded for each output.
+pub spec fn ConcertFile.byte_at(self, channels: [List<u8>], position: Int) -> u8 {
+  @header.get(position) else @layout.byte_at(channels, position - @header.size)
+}
+
+// Whether each channel is as many whole samples as its output's file was stored with, and every
+// read of that file so far has agreed with it.
+pub spec fn ConcertFile.is_read_from(self, channels: [List<u8>]) -> Bool {
+  @fits(channels) and every output, source in @sources {
+    if source is some(file) { sample_files.holds(file, channels[output]) }
+  }
+}
+
+spec fn ConcertFile.fits(self, channels: [List<u8>]) -> Bool {
+  channels.size == @sources.size and every output, source in @sources {
+    channels[output].size == (source?.size else 0) and channels[output].size % @layout.width == 0
+  }
 }
 
 pub fn ConcertFile.new(arranged: Arrangement, container: Container) -> ConcertFile {
@@ -62,20 +86,66 @@ pub fn ConcertFile.fingerprint(self) -> Text {
 // The file's name has its fingerprint, so the bytes at one address never change.
 pub fn ConcertFile.name(self) -> Text { "{@fingerprint()}.{@container.name}" }
 
-// Passes these bytes of the file to `add`, a block at a time.
-pub fn ConcertFile.write(self, bytes: Span, add: fn([u8]) fails error.Error) {
+// Adds these bytes of the file to a download, a block at a time.
+pub fn ConcertFile.write(self, bytes: Span, edit to: BodyWriter) -> Sent {
+  claim never uses files except [files.read]
+  claim never uses BodyWriter.add except [Sent.add]
+  claim if succeeds { result.bytes.size == bytes.upto - bytes.from }
+
+  // Each byte depends only on its position, so ranges join into the same bytes as a full download.
+  claim every channels: List<List<u8>> {
+    if succeeds and @is_read_from(channels) { @has_at(channels, bytes.from, result.bytes) }
+  }
+
+  // Even a download that breaks off has no wrong byte.
+  claim before Sent.add(so_far, _, block) {
+    every channels: List<List<u8>> {
+      if @is_read_from(channels) { @has_at(channels, bytes.from + so_far.bytes.size, block) }
+    }
+  }
+
   start = @header.size
-  if bytes.from < start { add(@header[bytes.from..min(bytes.upto, start)]) }
+  var sent = Sent()
+  if bytes.from < start {
+    sent.add(edit to, @header[bytes.from..min(bytes.upto, start)])
+  }
+
   upto = bytes.upto - start
   for from in max(bytes.from - start, 0)..upto by block_size {
-    add(@read_block(Span { from, upto: min(from + block_size, upto) }))
+    invariant sent.bytes.size == start + min(from, upto) - bytes.from
+    invariant every channels: List<List<u8>> {
+      if @is_read_from(channels) { @has_at(channels, bytes.from, sent.bytes) }
+    }
+
+    sent.add(edit to, @read_block(Span { from, upto: min(from + block_size, upto) }))
   }
+
+  sent
+}
+
+pub spec fn ConcertFile.has_at(self, channels: [List<u8>], from: Int, bytes: [u8]) -> Bool {
+  every at, byte in bytes { byte == @byte_at(channels, from + at) }
 }
 
 // `bytes` counts from the first sample.
 fn ConcertFile.read_block(self, bytes: Span) -> List<u8> {
+  claim if succeeds { result.size == bytes.upto - bytes.from }
+  claim every channels: List<List<u8>> {
+    if succeeds and @is_read_from(channels) { @has_at(channels, @header.size + bytes.from, result) }
+  }
+
   var excerpts = List<List<u8>>()
   for output, source in @sources {
+    invariant excerpts.size == output
+    invariant every channels: List<List<u8>> {
+      if @is_read_from(channels) {
+        every done, excerpt in excerpts {
+          part = @layout.needed(done, bytes)
+          part.upto <= channels[done].size and excerpt == channels[done][part.from..part.upto]
+        }
+      }
+    }
+
     needed = @layout.needed(output, bytes)
     excerpts.push(
       if source is some(file) and needed.size() > 0 {
@@ -84,6 +154,10 @@ fn ConcertFile.read_block(self, bytes: Span) -> List<u8> {
         []
       }
     )
+  }
+
+  prove every channels: List<List<u8>> {
+    if @is_read_from(channels) { @layout.are_cut_from(excerpts, channels, bytes) }
   }
 
   @layout.assemble(bytes, excerpts)

@@ -89,11 +89,11 @@ fn send(file: ConcertFile, request: Request, edit out: http.Stream) {
   match request.check_preconditions(version) {
     :full => out.send_with(head, to => {
       to.set_length(size)
-      file.write(Span { from: 0, upto: size }, block => to.add(block))
+      _ = file.write(Span { from: 0, upto: size }, edit to)
     })
     :partial(from, upto) => out.send_with(head, to => {
       to.set_range(from, upto, size)
-      file.write(Span { from, upto }, block => to.add(block))
+      _ = file.write(Span { from, upto }, edit to)
     })
     :not_modified => out.send(http.ConditionalResult.not_modified.empty_response(version))
     :precondition_failed => fail error.new(412, "the file has another tag")
