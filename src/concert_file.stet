@@ -1,12 +1,16 @@
 // The virtual file of an arrangement. Its bytes are assembled from the stored channels on request.
+part proofs/concert_file
+
 import codec
 import sha256
 import server/http { BodyWriter }
-import ./arrangement { Arrangement }
+import ./arrangement { Arrangement, Part }
 import ./body { Sent }
 import ./interleave { Layout, Span, Track }
 import ./piece { Piece, SampleFile }
 import ./sample_files { block_size }
+import ./samples { Width }
+import ./venue { Venue }
 import ./wav
 
 pub table Container | media_type: Str {
@@ -45,7 +49,29 @@ spec fn ConcertFile.fits(self, channels: [List<u8>]) -> Bool {
   }
 }
 
+// Whether each output's channel is read from its own file, and starts at its own offset.
+spec fn ConcertFile.follows(self, arranged: Arrangement) -> Bool {
+  @layout.width == arranged.piece.sample_format.width
+    and @sources.size == @layout.tracks.size == arranged.parts.size
+    and every output, part in arranged.parts {
+      identical(@sources[output], part?.channel.file)
+        and @layout.tracks[output].offset == (part?.channel.offset else 0)
+    }
+}
+
 pub fn ConcertFile.new(arranged: Arrangement, container: Container) -> ConcertFile {
+  claim result.container == container and result.follows(arranged)
+  claim match container {
+    :raw => result.header.is_empty()
+    :wav => wav.describes(
+      result.header,
+      arranged.parts.size,
+      arranged.piece.sample_format,
+      arranged.piece.sample_rate,
+      result.layout.size(),
+    )
+  }
+
   Piece { sample_format, sample_rate, .. } = arranged.piece
   tracks = arranged.parts.map(part => match part?.channel {
     some(channel) => Track {
@@ -66,6 +92,9 @@ pub fn ConcertFile.new(arranged: Arrangement, container: Container) -> ConcertFi
 
 // The padding needs no code of its own, since all that follows the last frame is zero.
 pub fn ConcertFile.size(self) -> Size {
+  claim result
+    == @header.size + @layout.size() + if @container is :wav { @layout.size() % 2 } else { 0 }
+
   padding = if @container is :wav { wav.padding(@layout.size()) } else { 0 }
   @header.size + @layout.size() + padding
 }
