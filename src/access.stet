@@ -18,6 +18,7 @@ pub fn check_owns_venue(state: State, tx: Tx, id: Str) {
 pub fn read_piece(caller: SignedIn<Text>, stored: Private<Piece>) -> Piece? {
   // Only its composer sees a piece that isn't published.
   claim if result is some(piece) { piece.is_published or stored.owner == caller.id }
+  claim if stored.owner == caller.id { result is not none }
 
   piece = try stored.read(private_rows.read_as(stored.owner))
   if piece.is_published or stored.owner == caller.id { piece } else { none }
@@ -30,7 +31,7 @@ pub fn visible_piece(state: State, caller: SignedIn<Text>, id: Str) -> Piece {
 
 // The piece, if this change is made for its composer.
 pub fn own_piece(state: State, tx: Tx, id: Str) -> Piece {
-  claim if succeeds { state.pieces.get(id)?.owner == tx.user_id }
+  claim succeeds == (state.pieces.get(id)?.owner == tx.user_id)
 
   stored = error.found(state.pieces.get(id))
   piece = error.found(stored.read(private_rows.read_as(stored.owner)))

@@ -15,6 +15,7 @@ import ./accounts
 import ./channels
 import ./concerts
 import ./pieces
+import ./privacy
 import ./sample_files
 import ./state { database }
 import ./venues
@@ -26,6 +27,8 @@ claim never uses private_rows.read_as except [
   state.State.add_to_change,
   state.State.rules,
 ]
+
+claim never uses private_rows.Private.read_for_index except [state.PieceIndexes.add_keys]
 
 fn add_routes(edit router: http.Router<Text>) {
   accounts.add_routes(edit router)

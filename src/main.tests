@@ -49,6 +49,29 @@ test "nobody else can tell that Ann has a draft" {
   })
 }
 
+// Bo has the addresses of this piece and its file, from when it was published.
+test "nobody else can tell whether Ann has withdrawn a piece and reworked it, or deleted it" {
+  set_time_limit(5m)
+  two_worlds.run(with_server, worlds => {
+    (ann, bo) = (sign_up("ann"), sign_up("bo"))
+    (piece, venue) = (add_piece(ann), add_venue(bo, [0]))
+    _ = upload(ann, piece, "solo", 0, 0, "ab")
+    _ = ann.post("/pieces/{piece}/publish", "")
+    plan = "/pieces/{piece}/venues/{venue}"
+    file = bo.get(plan).text_at("raw.path")
+    _ = worlds.secretly_either(
+      owner: ann,
+      outsiders: [bo, anonymous()],
+      () => {
+        _ = ann.post("/pieces/{piece}/withdraw", "")
+        upload(ann, piece, "echo", 0, 0, "cd")
+      },
+      () => ann.delete("/pieces/{piece}"),
+    )
+    worlds.also_get([plan, file, "/pieces/{piece}/channels/solo", "/pieces?limit=1"])
+  })
+}
+
 test "an old session needs the password to delete the account" {
   with_server(() => {
     ann = sign_up("ann")
