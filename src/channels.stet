@@ -6,7 +6,7 @@ import server/rules
 import server/verbs { Verbs }
 import ./access
 import ./direction { Azimuth, Direction, Elevation }
-import ./piece { Channel, ChannelName }
+import ./piece { Channel, ChannelName, Piece }
 import ./pieces
 import ./sample_files { upload_time_limit }
 import ./samples { max_channel_bytes, Offset }
@@ -35,6 +35,17 @@ fn store_channel(
   name: ChannelName,
   placement: Placement,
 ) {
+  // A channel only joins a piece once its file is saved, and with the placement that was sent.
+  claim before Piece.put_channel(_, stored_name, stored) {
+    stored_name == name
+      and stored.offset == placement.offset
+      and identical(stored.direction, Direction {
+        azimuth: placement.azimuth,
+        elevation: placement.elevation,
+      })
+      and any sample_files.save_body returned saved { saved == stored.file }
+  }
+
   Placement { azimuth, elevation, offset } = placement
 
   // Refuse before the body is read, and check again once it has all come.

@@ -45,8 +45,22 @@ pub fn Piece.check_can_put(self, name: Str) {
   }
 }
 
+// The rate, the format and every other channel are as they were.
+spec fn Piece.differs_only_at(self, was: Piece, name: Str) -> Bool {
+  identical(self, Piece { ..was, channels: @channels }) and every other: Text {
+    other == name or identical(@channels.get(other), was.channels.get(other))
+  }
+}
+
 // Adds a channel, or replaces the one that has this name.
 pub fn Piece.put_channel(edit self, name: Str, take channel: Channel) {
+  claim if succeeds { identical(@channels.get(name), some(channel)) }
+  claim if succeeds {
+    channel.file.size > 0 and channel.file.size % @sample_format.width == 0
+  }
+
+  claim @differs_only_at(old self, name)
+
   @check_can_put(name)
   size = channel.file.size
   is_whole = size > 0 and size % @sample_format.width == 0
@@ -56,6 +70,9 @@ pub fn Piece.put_channel(edit self, name: Str, take channel: Channel) {
 
 // The other channels keep their order.
 pub fn Piece.remove_channel(edit self, name: Str) {
+  claim if succeeds { not @channels.has(name) }
+  claim @differs_only_at(old self, name)
+
   @check_is_draft()
   if not @channels.has(name) { fail error.not_found() }
   @channels.retain((other, _) => other != name)

@@ -66,6 +66,10 @@ pub fn receive(
 
 // This writes straight to the file's own name, so that abandoning the upload removes all of it.
 fn save_body(id: Str, request: http.Request, edit out: http.Stream) -> SampleFile {
+  // All that it has written has been synced.
+  claim if succeeds { result.id == id and io.File.sync returned _ }
+  claim before io.File.add(_, _) { io.File.sync never called }
+
   var hash = sha256.Sha256.new()
   {
     file = io.open_to_write(path_of(id))
