@@ -1,8 +1,10 @@
 import codec
 import sha256
 import tasks
-import server/scenarios { count_files_containing, day, power_loss, set_disk_fault, start, wait }
-import ./helpers { add_piece, sign_up, upload, with_server }
+import server/scenarios {
+  count_files_containing, day, kill, move_clock, power_loss, set_disk_fault, start, wait, write,
+}
+import ./helpers { add_piece, request_head, sign_up, upload, with_server }
 
 with scenarios
 
@@ -111,5 +113,96 @@ test "an upload whose file can't be finished leaves nothing behind, even without
     is_saved = ann.get("/pieces/{piece}").int_at("channels.size") == 1
     if reply.end is :status(201) { expect is_saved }
     expect count_files_containing("unfinished") == if is_saved { 1 } else { 0 }
+  })
+}
+
+test "of uploads to one name at the same time, one is kept with its own offset, and the rest go" {
+  with_server(() => {
+    ann = sign_up("ann")
+    piece = add_piece(ann)
+    statuses = simulate(only: [], () => {
+      tasks.map_index(3, i => upload(ann, piece, "left", 0, i, "sample {i}").status())
+    })
+
+    expect statuses.sorted() == [200, 200, 201]
+    wait(10s)
+    kept = ann.get("/pieces/{piece}").int_at("channels.0.offset")
+    expect ann.get("/pieces/{piece}/channels/left").body == "sample {kept}"
+    for i in 0..3 {
+      expect count_files_containing("sample {i}") == if i == kept { 1 } else { 0 }
+    }
+  })
+}
+
+type Interruption = publish | delete_piece | pass_deadline
+
+test "an upload is refused, and leaves no file, if it's overtaken while it arrives" {
+  interruption = each(Interruption.all)
+  with_server(() => {
+    ann = sign_up("ann")
+    piece = add_piece(ann)
+    _ = upload(ann, piece, "left", 0, 0, "original")
+    (reply, refusal) = tasks.all(
+      () => upload(ann.with_slow_body(20s), piece, "left", 0, 0, "too late"),
+      () => {
+        wait(5s)
+        match interruption {
+          :publish => {
+            _ = ann.post("/pieces/{piece}/publish", "")
+            409
+          }
+          :delete_piece => {
+            _ = ann.delete("/pieces/{piece}")
+            404
+          }
+          :pass_deadline => {
+            move_clock(10h)
+            500  // The request has already saved something, so it can't get 503.
+          }
+        }
+      },
+    )
+
+    expect reply.status() == refusal
+    wait(10s)
+    expect count_files_containing("too late") == 0
+    if interruption is not :delete_piece {
+      expect ann.get("/pieces/{piece}/channels/left").body == "original"
+    }
+  })
+}
+
+test "an upload may take nearly 8 hours, and its file outlasts the deadline for unfinished ones" {
+  set_time_limit(120s)
+  with_server(() => {
+    ann = sign_up("ann")
+    (piece, sample_count) = (add_piece(ann), 520)
+    path = "/pieces/{piece}/channels/left"
+    _ = write("slow", request_head(ann, "PUT", "{path}?azimuth=0&offset=0", 2 * sample_count), 1s)
+
+    // Each of these waits 55 s for a reply. The server allows a minute of silence.
+    for _ in 1..sample_count { _ = write("slow", "ab", 55s) }
+    expect write("slow", "ab", 5s)[0].status() == 201
+    wait(day)
+    expect ann.get(path).body == "ab".repeat(sample_count)
+  })
+}
+
+test "the file of an upload that a crash cut off is gone 9 hours later" {
+  with_server(() => {
+    ann = sign_up("ann")
+    piece = add_piece(ann)
+    _ = tasks.all(
+      () => upload(ann.with_slow_body(20s), piece, "left", 0, 0, "cut off ".repeat(10_000)),
+      () => {
+        wait(15s)
+        kill()
+      },
+    )
+
+    start([])
+    expect count_files_containing("cut off ") == 1
+    wait(9h)
+    expect count_files_containing("cut off ") == 0
   })
 }

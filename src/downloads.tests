@@ -4,7 +4,8 @@ import server/scenarios {
   Reply, TestClient, remove_file, stored_rows, wait, write_bytes_until, write_file,
 }
 import ./helpers {
-  add_piece, add_venue, file_path, get_range, noise, sign_up, upload, venue_json, with_server,
+  add_piece, add_venue, file_path, get_range, noise, request_head, sign_up, upload, venue_json,
+  with_server,
 }
 import ./sample_files { block_size }
 
@@ -86,8 +87,7 @@ test "a channel whose file is missing isn't served, until the file is restored" 
 // Asks for the path and reads nothing, so that the server is held up in its first block. After
 // `meanwhile`, this reads until the server hangs up, and returns the body.
 fn download_around(member: TestClient, path: Str, meanwhile: fn()) -> List<u8> {
-  headers = member.headers.map(((name, value)) => "{name}: {value}\r\n").join("")
-  request = "GET {path} HTTP/1.1\r\nhost: 127.0.0.1\r\nconnection: close\r\n{headers}\r\n"
+  request = request_head(member, "GET", path)
   expect write_bytes_until("slow", request, 0s, _ => true).bytes().is_empty()
   wait(1s)
 

@@ -65,3 +65,10 @@ pub fn file_path(member: TestClient, piece: Str, venue: Str) -> Text {
 pub fn get_range(member: TestClient, path: Str, range: Str) -> Reply {
   member.with_header("range", "bytes={range}").get(path)
 }
+
+// The head of a request, for a test that paces its own connection.
+pub fn request_head(member: TestClient, method: Str, path: Str, body_size: Size = 0) -> Text {
+  headers = member.headers.map(((name, value)) => "{name}: {value}\r\n").join("")
+  "{method} {path} HTTP/1.1\r\nhost: 127.0.0.1\r\nconnection: close\r\n{headers}"
+    + "content-length: {body_size}\r\n\r\n"
+}

@@ -85,3 +85,12 @@ test "what a removed member owned is deleted, and nothing else is" {
   state.remove_member(edit tx, "ann")
   expect state.pieces.all().keys() == ["bo"] and state.venues.all().keys() == ["bo"]
 }
+
+test "an upload that has been abandoned can't be finished" {
+  var state = State {}, tx = saved_state.fake_tx("", Moment.epoch())
+  for id in ["late", "in time"] { state.uploads.insert(id, Moment.epoch()) }
+  state.abandon_upload(edit tx, "late")
+  expect state.finish_upload("late") fails error.Error { status: 503, .. }
+  expect state.finish_upload("in time") succeeds
+  expect state.uploads.all().keys().is_empty()
+}
