@@ -1,9 +1,11 @@
 // Tests that cover every route, and find new ones by themselves.
 import server/access_test { Customer }
 import server/request_search
-import server/scenarios { anonymous, day, wait }
+import server/scenarios { anonymous, day, wait, write }
 import server/two_worlds
-import ./helpers { add_piece, add_venue, log_in, sign_up, upload, with_server }
+import ./helpers {
+  add_piece, add_venue, file_path, log_in, request_head, sign_up, upload, with_server,
+}
 
 with scenarios
 
@@ -78,5 +80,38 @@ test "an old session needs the password to delete the account" {
     wait(day)
     expect ann.delete("/me").status() == 403
     expect ann.call("DELETE", "/me", `{"password":"ann password"}`).status() == 204
+  })
+}
+
+test "closing an account deletes its venues and published pieces, and nobody else's" {
+  with_server(() => {
+    (ann, bo) = (sign_up("ann"), sign_up("bo"))
+    for member in [ann, bo] {
+      piece = add_piece(member)
+      _ = upload(member, piece, "solo", 0, 0, "ab")
+      _ = member.post("/pieces/{piece}/publish", "")
+      _ = add_venue(member, [0])
+    }
+
+    expect ann.delete("/me").status() == 204
+    wait(10s)
+    (pieces, venues) = (bo.get("/pieces"), bo.get("/venues"))
+    expect pieces.int_at("items.size") == 1 and venues.int_at("items.size") == 1
+    path = file_path(bo, pieces.text_at("items.0.id"), venues.text_at("items.0.id"))
+    expect pieces.contains("Rain by bo") and venues.contains("Hall of bo")
+    expect bo.get(path).body == "ab"
+  })
+}
+
+test "a member may have 300 requests open, and their next one holds up nobody else" {
+  with_server(() => {
+    (ann, bo) = (sign_up("ann"), sign_up("bo"))
+    head = request_head(ann, "PUT", "/pieces/{add_piece(ann)}/channels/a?azimuth=0&offset=0", 2)
+    for i in 1..=300 {
+      if i == 300 { expect ann.get("/venues").status() == 200 }
+      _ = write("upload {i}", head, 20ms)
+    }
+
+    expect ann.get("/venues").status() == 429 and bo.get("/venues").status() == 200
   })
 }

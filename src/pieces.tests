@@ -27,6 +27,24 @@ test "a piece needs a known format and a real sample rate" {
   })
 }
 
+test "a title has up to 200 characters, and a channel's name up to 100" {
+  with_server(() => {
+    ann = sign_up("ann")
+    for (count, status) in [(0, 400), (200, 201), (201, 400)] {
+      start = `{"sample_rate":48000,"sample_format":"s16le","title":"`
+      expect ann.post("/pieces", start + "ö".repeat(count) + `"}`).status() == status
+    }
+
+    (id, letter) = (add_piece(ann), "ö".percent_encode())
+    expect upload(ann, id, letter.repeat(101), 0, 0, "ab").status() == 404
+    expect upload(ann, id, "a\r\nb: c".percent_encode(), 0, 0, "ab").status() == 400
+    for name in [letter.repeat(100), `a "b"; c`.percent_encode()] {
+      expect upload(ann, id, name, 0, 0, "ab").status() == 201
+      expect ann.get("/pieces/{id}/channels/{name}").body == "ab"
+    }
+  })
+}
+
 test "every member sees a published piece, and nobody changes it until it's withdrawn" {
   with_server(() => {
     (ann, bo) = (sign_up("ann"), sign_up("bo"))

@@ -54,3 +54,25 @@ test "venues are listed a page at a time" {
     expect second.json_at("next") == "null"
   })
 }
+
+test "a venue and a speaker have names of 1 to 100 characters" {
+  with_server(() => {
+    tom = sign_up("tom")
+    for (count, status) in [(0, 400), (100, 201), (101, 400)] {
+      name = "ö".repeat(count)
+      expect tom.post("/venues", venue_json(name, [0])).status() == status
+      expect tom.post("/venues", venue_json("Hall", [0]).replace("at 0", name)).status() == status
+    }
+  })
+}
+
+test "a member who is at a quota gets 409, until they make room" {
+  with_server(() => {
+    tom = sign_up("tom")
+    ids = List.filled_by(200, _ => add_venue(tom, [0]))
+    expect tom.post("/venues", venue_json("Hall", [0])).status() == 409
+    expect sign_up("ann").post("/venues", venue_json("Hall", [0])).status() == 201
+    _ = tom.delete("/venues/{ids[0]}")
+    expect tom.post("/venues", venue_json("Hall", [0])).status() == 201
+  })
+}
