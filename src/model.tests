@@ -113,9 +113,11 @@ test "arrangements and files agree with a plain model, and no address changes it
 ) {
   set_time_limit(120s)
 
-  // Drawn edits alone seldom build up a piece, so each run begins with a whole one.
-  room = ring.map(hour => some(hour))
-  actions = Name.all.map(name => Action.put(name, quartet[Int(name)])) + edits
+  // A few drawn edits seldom build up a piece, so each run begins with a whole one, which is played
+  // in two rooms.
+  room: Room = [2, none, 10, 6, none, 0]
+  opening = Name.all.map(name => Action.put(name, quartet[Int(name)]))
+  actions = opening + [Action.rewire(ring.map(hour => some(hour))), :crash] + edits
   with_server(() => {
     ann = sign_up("ann")
     (piece, venue) = (add_piece(ann, format.name), add_venue(ann, azimuths(room)))
