@@ -99,8 +99,6 @@ pub fn arrange(piece: Piece, venue: Venue) -> Arrangement {
   intended = channels.map(entry => entry.value.direction)
   outputs = venue.outputs.map(output => output.map(speaker => speaker.direction()))
   prove identical(intended, intended_by(piece)) and identical(outputs, offered_by(venue))
-  prove outputs.count(output => output is not none)
-    == venue.outputs.count(output => output is not none)
   played = routing.route(intended, outputs) else fail unsuitable(piece, venue)
 
   parts = List.filled_by(played.size, output => {

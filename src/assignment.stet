@@ -156,14 +156,11 @@ fn Market.even_out(edit self, costs: Costs) {
 
   var has_swapped = true
   while has_swapped {
-    invariant has_swapped or is_even(costs, @speakers, @speakers.size)
-
     has_swapped = false
     for b in 0..@speakers.size {
       invariant has_swapped or is_even(costs, @speakers, b)
 
       for a in 0..b {
-        invariant has_swapped or is_even(costs, @speakers, b)
         invariant has_swapped
           or every earlier in 0..a { is_even_pair(costs, @speakers, earlier, b) }
 

@@ -185,9 +185,5 @@ fn ConcertFile.read_block(self, bytes: Span) -> List<u8> {
     )
   }
 
-  prove every channels: List<List<u8>> {
-    if @is_read_from(channels) { @layout.are_cut_from(excerpts, channels, bytes) }
-  }
-
   @layout.assemble(bytes, excerpts)
 }

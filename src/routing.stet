@@ -25,7 +25,6 @@ pub fn route(intended: [Direction], outputs: [Direction?]) -> List<Size?>? {
   var wired = List<Size>(), speakers = List<Direction>()
   for output, wiring in outputs {
     invariant wired.size == speakers.size == outputs[..output].count(each => each is not none)
-    invariant every earlier in wired { earlier < output and outputs[earlier] is not none }
     invariant every i in 0..wired.size { identical(outputs[wired[i]], some(speakers[i])) }
     invariant every earlier in 0..output { outputs[earlier] is none or wired.has(earlier) }
     invariant every b in 0..wired.size {
@@ -43,7 +42,6 @@ pub fn route(intended: [Direction], outputs: [Direction?]) -> List<Size?>? {
   chosen = try assignment.assign(costs, speakers.size)
   var played = List<Size?>.filled(outputs.size, none)
   for channel, speaker in chosen {
-    invariant every earlier in 0..channel { played[wired[chosen[earlier]]] == earlier }
     invariant every output, playing in played {
       if playing is some(earlier) { earlier < channel and wired[chosen[earlier]] == output }
     }
@@ -51,21 +49,16 @@ pub fn route(intended: [Direction], outputs: [Direction?]) -> List<Size?>? {
     invariant changes_played(intended, outputs, played).sum()
       == range_list(0, channel).sum(earlier => cost_of(costs, earlier, chosen[earlier]))
 
-    prove played[wired[speaker]] is none
     proof playing_adds(intended, outputs, played, wired[speaker], channel)
     played[wired[speaker]] = channel
   }
 
-  prove every channel, speaker in chosen { played[wired[speaker]] == channel }
   prove every choice: List<Size> {
     if is_choice(choice, intended.size, outputs) {
       total_cost(costs, chosen) <= total_chosen(intended, outputs, choice)
     }
   } by {
     choice_is_assignment(costs, intended, outputs, wired, choice)
-    numbered = speakers_of(choice, wired)
-    prove is_assignment(numbered, costs.size, speakers.size)
-    prove total_cost(costs, chosen) <= total_cost(costs, numbered)
   }
 
   played

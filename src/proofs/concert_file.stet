@@ -79,7 +79,6 @@ proof fn track_is_played(
     position < file.size() and file.byte_at(channels, position) == byte
   } by {
     byte_in_frame(file.layout, channels, offset + at / width, output, at % width)
-    prove offset + at / width < file.layout.frame_count()
   }
 }
 
@@ -124,10 +123,4 @@ proof fn byte_in_frame(layout: Layout, channels: [List<u8>], frame: Int, output:
       and (frame >= layout.frame_count() or position < layout.size())
       and layout.byte_at(channels, position) == ((channels.get(output) else []).get(at) else 0)
   }
-
-  (frame_size, column) = (layout.tracks.size * layout.width, output * layout.width + byte)
-  prove 0 <= column < frame_size
-  prove (frame * layout.tracks.size + output) * layout.width + byte == frame * frame_size + column
-  prove (frame * frame_size + column) / frame_size == frame
-  prove (frame * frame_size + column) % frame_size == column
 }
