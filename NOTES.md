@@ -33,6 +33,8 @@
 - Every member sees every venue. Someone else's draft gets 404, as if it didn't exist.
 - A download that has begun goes on if its venue is changed or its piece is withdrawn. It breaks off
   if a channel that it still needs is replaced or deleted.
+- If a channel's file is missing from the disk, a download that needs it gets 503, and if the file
+  is too short, 500. One that has begun breaks off.
 - A request for several ranges at once gets the whole file.
 - A WAV file names no speaker positions, so that players keep the venue's output order.
 - Closing an account deletes its pieces, even published ones, and its venues.

@@ -56,20 +56,52 @@ A piece has up to 256 channels of up to 4 GiB, with offsets of up to 10^11, and 
 1,024 outputs. A member may keep 1,000 pieces, 200 venues and 256 GiB of samples.
 
 ## How sure it is
+The proofs are about calls that return. They trust the library's sign-in, store, files and HTTP.
+
 **Proved**
-- Given the parts of the channels that it asks for, the interleaver never returns a wrong range: it
-  has the right length, and each byte is that output's own for that moment, or zero where it has none,
-  whatever range it's in. The samples end when the last channel does.
-- Routing reports a venue as unsuitable exactly when it has fewer speakers than there are channels.
-- No route changes someone else's piece or venue, or edits a piece while it's published. A route that
-  reads gets a draft only for its composer. Both trust the library's sign-in and store.
+- **Arranging.** A piece is refused exactly when it has no channels, or the venue has fewer speakers
+  than it has channels. In an arrangement, each channel is as it was stored, and its change is the
+  angle to its speaker. No two channels could swap speakers so as to keep the total and lower the
+  larger change. The proofs take the angles as measured, and assume that measuring one doesn't
+  panic.
+- **The file.** Each sample of each channel is on that channel's output, unaltered, at its offset.
+  All else after the header is silence, and the samples end when the last channel does.
+- **WAV headers** give the piece's rate, sample size and kind of number, the number of outputs, and
+  the true sizes of the samples and the file.
+- **Downloads.** What's handed to the HTTP library for a range is exactly those bytes of the file,
+  however many blocks it takes, so ranges join. If it breaks off, the bytes so far are right. A
+  single channel's download, if it completes, is that channel's file from start to end.
+- **Reading the disk.** A read gives bytes that the channel's file really has, or fails, so a file
+  that has been cut short is never padded. The proofs about the file and its ranges suppose that
+  each stored file still holds the whole samples that were uploaded.
+- **Uploads.** The upload route adds a channel only after its file is synced, only if it's whole
+  samples, and with the direction and offset that were sent. Adding or removing one leaves the
+  others alone.
+- **Who may do what.** No route changes someone else's piece or venue, or edits a piece while it's
+  published. Handlers see inside a piece only by the lookups in src/access.stet. Those always give a
+  composer their own piece, and give anyone else the same answer whether or not a draft exists.
 
 **Checked on every call,** by a check that's proved to be enough
-- Every channel has a speaker of its own, and no other assignment has a lower total of the angles.
-  That the search always passes this check is only tested. If it didn't, the request would get 500.
+- Every channel has a speaker of its own, and no other choice of the venue's speakers has a lower
+  total change. The proof carries that from the check to the arrangement and its file. That the
+  search always passes the check is only tested. If it didn't, the request would get 500.
+
+**Checked at every change to the store**
+- A member's quotas of pieces, venues and samples.
 
 **Only tested**
-- Measuring the angles, and carrying the chosen speakers, offsets and files through to the interleaver.
-- Reading channels from disk, HTTP ranges, joining the blocks of a long download, and WAV headers.
-- That the bytes at a file's address never change, even if an edit races with a download.
-- That acknowledged uploads survive crashes and disk faults, are stored once, and go when deleted.
+- Measuring the angles, and that left and right aren't reversed on the horizon in front.
+- The handlers' last steps: finding the piece and the venue for an address, writing the arrangement
+  as JSON, reading a `Range`, and the status and headers. src/model.tests compares drawn edits on
+  the whole server with a plain model.
+- The rest of a WAV header: its chunks' names and lengths, its count of frames and its fixed fields.
+  No audio player has been tried.
+- That the bytes at a file's address never change, even if an edit races with a download, and that a
+  download which has begun goes on or breaks off as NOTES.md says.
+- That no whole reply, list or page of a list gives away a draft or a withdrawn piece.
+- That each upload has a file of its own with the bytes that were sent, and that acknowledged
+  uploads survive crashes and disk faults, are stored once, and go when deleted.
+
+**Not checked**
+- A channel's file whose bytes are changed on the disk is served as it now is. A download doesn't
+  compare it with the channel's `sha256`.
