@@ -1,7 +1,7 @@
 // Tests that cover every route, and find new ones by themselves.
 import server/access_test { Customer }
 import server/request_search
-import server/scenarios { anonymous, day, wait, write }
+import server/scenarios { anonymous, count_files_containing, day, wait, write }
 import server/two_worlds
 import ./helpers {
   add_piece, add_venue, file_path, log_in, request_head, sign_up, upload, with_server,
@@ -93,8 +93,15 @@ test "closing an account deletes its venues and published pieces, and nobody els
       _ = add_venue(member, [0])
     }
 
+    for _ in 0..3 {
+      piece = add_piece(ann)
+      _ = upload(ann, piece, "solo", 0, 0, "ann's samples!")
+      _ = ann.post("/pieces/{piece}/publish", "")
+    }
+
     expect ann.delete("/me").status() == 204
     wait(10s)
+    expect count_files_containing("ann's samples!") == 0
     (pieces, venues) = (bo.get("/pieces"), bo.get("/venues"))
     expect pieces.int_at("items.size") == 1 and venues.int_at("items.size") == 1
     path = file_path(bo, pieces.text_at("items.0.id"), venues.text_at("items.0.id"))

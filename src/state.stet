@@ -128,6 +128,15 @@ pub State is saved_state.Stored {
       tx.keeps_rule("a published piece can only be withdrawn or deleted", published_is_fixed)
     proved require kept_published_is_fixed
 
+    // Every other writer waits for a change, and a piece may have 256 files to remove.
+    one_piece_at_a_time = pieces.all_changes(before.pieces, (id, _, _) => {
+      pieces.all_changes(before.pieces, (other_id, _, _) => other_id == id)
+    })
+
+    kept_one_piece_at_a_time =
+      tx.keeps_rule("a change touches at most one piece", one_piece_at_a_time)
+    proved require kept_one_piece_at_a_time
+
     tx.guard_rule(
       "a member has at most 1,000 pieces",
       pieces.count_by(it => it.composer, tx.user_id) <= max_pieces_per_member,

@@ -9,6 +9,10 @@ fn is_allowed(user_id: Str, make_edit: fn(edit State)) -> Bool {
   put_piece(edit before, "draft", "ann")
   before.pieces.put("premiere", Private("ann", Piece { ..rain(), is_published: true }))
   put_venue(edit before, "hall", "ann")
+  is_allowed_from(before, user_id, make_edit)
+}
+
+fn is_allowed_from(before: State, user_id: Str, make_edit: fn(edit State)) -> Bool {
   var after = copy before, tx = saved_state.fake_tx(user_id, Moment.epoch())
   make_edit(edit after)
   saved_state.run_rules(before, after, edit tx)
@@ -42,9 +46,20 @@ test "a published piece can only be withdrawn or deleted" {
   expect is_allowed("ann", state => state.pieces.remove("premiere"))
 }
 
+test "a change touches at most one piece" {
+  expect not is_allowed("ann", state => for id in ["draft", "premiere"] { state.pieces.remove(id) })
+  expect not is_allowed("ann", state => {
+    put_samples(edit state, 2)
+    put_piece(edit state, "premiere", "ann")
+  })
+}
+
 test "a member has at most 1,000 pieces" {
-  expect is_allowed("ann", state => for i in 2..1_000 { put_piece(edit state, "{i}", "ann") })
-  expect not is_allowed("ann", state => for i in 2..1_001 { put_piece(edit state, "{i}", "ann") })
+  add_one_to = each(999, 1_000)
+  var before = State {}
+  for i in 0..add_one_to { put_piece(edit before, "{i}", "ann") }
+  is_added = is_allowed_from(before, "ann", state => put_piece(edit state, "new", "ann"))
+  expect is_added == (add_one_to < 1_000)
 }
 
 fn put_samples(edit state: State, size: Size) {
