@@ -37,7 +37,8 @@
   is too short, 500. One that has begun breaks off.
 - A request for several ranges at once gets the whole file.
 - A WAV file names no speaker positions, so that players keep the venue's output order.
-- Closing an account deletes its pieces, even published ones, and its venues.
+- Closing an account deletes its pieces, even published ones, and its venues. The largest account's
+  pieces take seconds to go, and their files take minutes.
 - A title has up to 200 characters, and the name of a channel, a speaker or a venue up to 100.
 - A member may have 300 requests open at once, and an upload may take 8 hours.
 - A deleted or replaced channel's file leaves the disk within moments. One whose upload was cut off by

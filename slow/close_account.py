@@ -61,15 +61,22 @@ def is_empty(folder):
 
 
 def check(data):
+    bo = Client(bo_token := join("bo"))
+    sketch = bo.call("POST", "/pieces", NEW_PIECE)["id"]
+    bo.call("PUT", f"/pieces/{sketch}/channels/solo?azimuth=0&offset=0", b"bo")
+    [sketch_file] = os.scandir(f"{data}/channels")
+
     ann = join("ann")
     with ThreadPoolExecutor(32) as pool:
         list(pool.map(publish_widest_piece, [ann] * PIECES))
 
-    bo = Client(join("bo"))
+    bo = Client(bo_token)  # The first connection has been idle for too long.
     Client(ann).call("DELETE", "/me", json.dumps({"password": "a long password"}))
     closed = time.monotonic()
     work_until(bo, lambda: not bo.call("GET", "/pieces")["items"], 120, "the pieces")
     print(f"The pieces were gone after {time.monotonic() - closed:.0f} s.")
+    bo.call("DELETE", f"/pieces/{sketch}")
+    work_until(bo, lambda: not os.path.exists(sketch_file), 5, "another member's deleted samples")
     work_until(bo, lambda: is_empty(f"{data}/channels"), 900, "the files")
     print(f"The files were gone after {time.monotonic() - closed:.0f} s.")
 

@@ -15,7 +15,12 @@ pub fn add_routes(edit router: http.Router<Text>) {
     group.write("DELETE /me", leave)
   })
 
-  members.on_removed(edit router, database, State.remove_member)
+  database.background(edit router, operator => {
+    members.clean_up_removed(operator, database, (state, tx, member_id) => {
+      tx.act_for(operator, member_id)
+      state.remove_more_of_member(tx)
+    })
+  })
 }
 
 // server/members limits these two itself.

@@ -1,5 +1,6 @@
 // The stored data, and the rules that every change to it has to pass.
 import error
+import system
 import server/jobs
 import server/private_rows { Private }
 import server/saved_state { Tx }
@@ -46,7 +47,11 @@ pub UploadIndexes is store.Indexes<Text, Moment> {
 
 // The ids of sample files that are to be removed from the disk.
 pub data Removals {}
-pub Removals is jobs.Queue { name = "removals" }
+
+pub Removals is jobs.Queue {
+  name = "removals"
+  max_backlog_from_jobs = system.no_limit  // Each job stands for a file, so they can't multiply.
+}
 
 pub type State {
   // A piece's owner is its composer. Handlers can only look inside one through access.stet.
@@ -60,16 +65,19 @@ pub State is store.Tables
 
 pub const database = saved_state.Database<State>.new()
 
-// Deletes what a removed member owned. The library calls it as that member.
-pub fn State.remove_member(edit self, edit tx: Tx, _member_id: Str) {
+// Deletes one of the pieces of the member that this change is for, or if they have none left, their
+// venues. Returns whether it has to be called again.
+pub fn State.remove_more_of_member(edit self, tx: Tx) -> Bool {
   // A new table won't compile until it's listed here.
   State { pieces: _, venues: _, uploads: _ } = self
-  for id in @pieces.all_with_key(it => it.composer, tx.user_id).keys() {
+  if @pieces.all_with_key(it => it.composer, tx.user_id).limit(1).keys() is [id] {
     if @pieces.get(id)?.owner != tx.user_id { panic("pieces are indexed by their composer") }
     @pieces.remove(id)
+    return true
   }
 
   for id in @venues.all_with_key(it => it.technician, tx.user_id).keys() { @venues.remove(id) }
+  false
 }
 
 // An upload that has been abandoned can't be finished, since its file may be gone.
@@ -85,8 +93,9 @@ pub fn State.abandon_upload(edit self, edit tx: Tx, file_id: Text) {
   @remove_if_unused(edit tx, file_id)
 }
 
+// Each member's removals are queued apart, so a long backlog holds up nobody else's.
 fn State.remove_if_unused(self, edit tx: Tx, file_id: Str) {
-  if @pieces.count_by(it => it.file, file_id) == 0 { Removals {}.add(edit tx, "files", file_id) }
+  if @pieces.count_by(it => it.file, file_id) == 0 { Removals {}.add(edit tx, tx.user_id, file_id) }
 }
 
 pub State is saved_state.Stored {

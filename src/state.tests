@@ -91,13 +91,14 @@ test "a member has at most 200 venues" {
 }
 
 test "what a removed member owned is deleted, and nothing else is" {
-  var state = State {}, tx = saved_state.fake_tx("ann", Moment.epoch())
-  for member in ["ann", "bo"] {
-    put_piece(edit state, member, member)
-    put_venue(edit state, member, member)
+  var state = State {}
+  for (id, member) in [("ann", "ann"), ("bo", "bo"), ("more", "ann")] {
+    put_piece(edit state, id, member)
+    put_venue(edit state, id, member)
   }
 
-  state.remove_member(edit tx, "ann")
+  tx = saved_state.fake_tx("ann", Moment.epoch())
+  for has_more in [true, true, false] { expect state.remove_more_of_member(tx) == has_more }
   expect state.pieces.all().keys() == ["bo"] and state.venues.all().keys() == ["bo"]
 }
 
