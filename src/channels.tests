@@ -56,6 +56,18 @@ test "an upload needs its composer, whole samples, a direction and an offset" {
   })
 }
 
+// This is what `curl -C 4 -T` sends.
+test "resuming an upload doesn't replace the channel with its own end" {
+  with_server(() => {
+    ann = sign_up("ann")
+    piece = add_piece(ann)
+    _ = upload(ann, piece, "left", 0, 0, "L1L2L3")
+    resumed = upload(ann.with_header("content-range", "bytes 4-5/6"), piece, "left", 0, 0, "L3")
+    expect ann.get("/pieces/{piece}/channels/left").body == "L1L2L3"
+    expect resumed.status() == 400
+  })
+}
+
 test "whatever fails during uploads at the same time, each acknowledged one is kept whole" {
   set_time_limit(120s)
   with_server(() => {
