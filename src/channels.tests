@@ -1,10 +1,12 @@
 import codec
+import gzip
+import multipart
 import sha256
 import tasks
 import server/scenarios {
   count_files_containing, day, kill, move_clock, power_loss, set_disk_fault, start, wait, write,
 }
-import ./helpers { add_piece, request_head, sign_up, upload, with_server }
+import ./helpers { add_piece, noise, request_head, sign_up, upload, with_server }
 
 with scenarios
 
@@ -65,6 +67,47 @@ test "resuming an upload doesn't replace the channel with its own end" {
     resumed = upload(ann.with_header("content-range", "bytes 4-5/6"), piece, "left", 0, 0, "L3")
     expect ann.get("/pieces/{piece}/channels/left").body == "L1L2L3"
     expect resumed.status() == 400
+  })
+}
+
+type Sending = plain | labeled | as_identity | first_part | last_part | gzipped | in_a_form
+
+// The header and the body with which a client sends a file of at least two 16-bit samples.
+fn Sending.request_for(self, file: [u8]) -> ((Str, Text), List<u8>) {
+  size = file.size
+  match self {
+    // This is the type that `curl --data-binary` gives any file.
+    :plain => (("content-type", "application/x-www-form-urlencoded"), copy file)
+    :labeled => (("content-type", "audio/pcm"), copy file)
+    :as_identity => (("content-encoding", "Identity"), copy file)
+    :first_part => (("content-range", "bytes 0-1/{size}"), copy file[..2])
+    :last_part => (("content-range", "bytes 2-{size - 1}/{size}"), copy file[2..])
+    :gzipped => (("content-encoding", "gzip"), gzip.compress(file, :gzip))
+    :in_a_form => {
+      form = multipart.encode([:file("samples", "left.raw", "", file)])
+      (("content-type", form.content_type), form.body)
+    }
+  }
+}
+
+test "however a file is sent, the channel becomes exactly that file or stays as it was" (
+  seed: u64,
+  more_samples: u8,
+) {
+  (sending, file) = (each(Sending.all), noise(seed, 2 * (2 + Int(more_samples))))
+  with_server(() => {
+    ann = sign_up("ann")
+    piece = add_piece(ann)
+    _ = upload(ann, piece, "left", 0, 0, "original")
+    ((name, value), body) = sending.request_for(file)
+    status = upload(ann.with_header(name, value), piece, "left", 0, 0, body).status()
+    kept = ann.get("/pieces/{piece}/channels/left").bytes()
+    expect if status == 200 { kept == file } else { kept == "original" }
+    expect status == match sending {
+      :plain | :labeled | :as_identity => 200
+      :first_part | :last_part => 400
+      :gzipped | :in_a_form => 415
+    }
   })
 }
 
