@@ -29,6 +29,8 @@
   changes is kept as small as it can be. Other ties always go the same way for the same inputs.
 - The file starts at offset 0, so silence before the earliest channel is kept.
 - An upload has to be one or more whole samples, and has to give its azimuth and offset.
+- An upload can't be resumed or sent in parts: one with a `Content-Range` gets 400. One that has a
+  `Content-Encoding` such as gzip, or is a multipart form, gets 415.
 - A piece with no channels can't be published or arranged. A composer can arrange their own draft.
 - Every member sees every venue. Someone else's draft gets 404, as if it didn't exist.
 - A download that has begun goes on if its venue is changed or its piece is withdrawn. It breaks off

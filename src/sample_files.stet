@@ -41,6 +41,19 @@ fn remove(job: jobs.Job<Text>) {
   io.remove(path_of(job.value)) catch e { fail e.error() }
 }
 
+// Any bytes would pass for samples, so only the headers can show that a body is something else.
+fn check_body_is_bare_file(request: http.Request) {
+  if request.header("content-range") is not none {
+    fail error.bad_request("a channel has to be sent whole", code: "partial_upload")
+  }
+
+  coding = request.header("content-encoding") else "identity"
+  is_form = request.media_type() is some(media_type) and media_type.starts_with("multipart/")
+  if is_form or not coding.equals_no_case_ascii("identity") {
+    fail error.new(415, "send the bare samples, not compressed or in a form", code: "not_raw")
+  }
+}
+
 // Saves the request's body, and passes the file to `keep`, which has to call `State.finish_upload`
 // in the change that puts it in a piece. If that doesn't happen, the file is removed.
 pub fn receive(
@@ -48,6 +61,7 @@ pub fn receive(
   edit out: http.Stream,
   keep: fn(SampleFile) -> http.Response fails error.Error,
 ) -> http.Response {
+  check_body_is_bare_file(request)
   id = database.change(rules.no_caller(), (state, tx) => {
     new_id = tx.new_id()
     state.uploads.insert(new_id, tx.now + upload_time_limit + 1h)
