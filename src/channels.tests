@@ -4,9 +4,10 @@ import multipart
 import sha256
 import tasks
 import server/scenarios {
-  count_files_containing, day, kill, move_clock, power_loss, set_disk_fault, start, wait, write,
+  count_files_containing, day, kill, main_host, move_clock, power_loss, set_disk_fault, start, wait,
+  write,
 }
-import ./helpers { add_piece, noise, request_head, sign_up, upload, with_server }
+import ./helpers { add_piece, noise, request_head, sign_up, upload, venue_json, with_server }
 
 with scenarios
 
@@ -155,6 +156,38 @@ test "an upload to a full disk is refused, and leaves the channel as it was" {
     expect upload(ann, piece, "left", 0, 0, "cd").status() == 507
     set_disk_fault(:ok)
     expect ann.get("/pieces/{piece}/channels/left").body == "ab"
+  })
+}
+
+type Clearing = delete_channel | withdraw_and_delete_channel | delete_piece | close_account
+
+test "once the disk is full, a composer can make room by deleting samples" {
+  clearing = each(Clearing.all)
+  with_server(() => {
+    (ann, bo) = (sign_up("ann"), sign_up("bo"))
+    (piece, other) = (add_piece(ann), add_piece(bo))
+    _ = upload(ann, piece, "long", 0, 0, "unwanted".repeat(250_000))
+    if clearing is :withdraw_and_delete_channel { _ = ann.post("/pieces/{piece}/publish", "") }
+
+    // The store's own file has some room left, so use that up too.
+    main_host().edit_disk(disk => { disk.free_bytes = 0 })
+    while bo.post("/venues", venue_json("Hall", [0])).status() == 201 {}
+    expect upload(bo, other, "solo", 0, 0, "ab").status() == 507
+
+    if clearing is :withdraw_and_delete_channel {
+      expect ann.post("/pieces/{piece}/withdraw", "").status() == 204
+    }
+
+    path = match clearing {
+      :delete_channel | :withdraw_and_delete_channel => "/pieces/{piece}/channels/long"
+      :delete_piece => "/pieces/{piece}"
+      :close_account => "/me"
+    }
+
+    expect ann.delete(path).status() == 204
+    wait(1m)
+    expect count_files_containing("unwanted") == 0
+    expect upload(bo, other, "solo", 0, 0, "ab").status() == 201
   })
 }
 
