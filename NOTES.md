@@ -46,4 +46,6 @@
 - A deleted or replaced channel's file leaves the disk within moments. One whose upload was cut off by
   a crash may stay for 9 hours.
 - An upload that would pass the member's quota is refused with 409, once all of it has arrived.
+- On a full disk an upload gets 507, but a composer can still withdraw a piece and delete channels,
+  as far as the store's small reserve allows.
 - A single channel is always sent whole, since it could be replaced between two ranges.

@@ -83,6 +83,7 @@ fn download(caller: SignedIn<Text>, edit out: http.Stream, request: Request, id:
 fn delete(caller: SignedIn<Text>, request: Request, id: Str, name: Str) -> http.Response {
   database.write(request, caller, (state, tx) => {
     var piece = access.own_piece(state, tx, id)
+    tx.allow_when_full()  // The store only sees an edit, but this frees a file.
     piece.remove_channel(name)
     state.pieces.put(id, Private(tx.user_id, piece))
     http.empty(204)

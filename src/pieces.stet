@@ -112,6 +112,7 @@ fn publish(caller: SignedIn<Text>, request: Request, id: Str) -> Response {
 fn withdraw(caller: SignedIn<Text>, request: Request, id: Str) -> Response {
   database.write(request, caller, (state, tx) => {
     piece = access.own_piece(state, tx, id)
+    tx.allow_when_full()  // so that its channels can be deleted, to make room
     state.pieces.put(id, Private(tx.user_id, Piece { ..piece, is_published: false }))
     http.empty(204)
   })
