@@ -14,11 +14,24 @@ pub fn check_owns_venue(state: State, tx: Tx, id: Str) {
   }
 }
 
+spec fn contents_of(stored: Private<Piece>) -> Piece? {
+  stored.read(private_rows.read_as(stored.owner))
+}
+
+spec fn may_see(member_id: Str, stored: Private<Piece>) -> Bool {
+  stored.owner == member_id or contents_of(stored)?.is_published == true
+}
+
+spec fn is_stored_at(piece: Piece, state: State, id: Str) -> Bool {
+  state.pieces.get(id) is some(stored) and identical(contents_of(stored), some(piece))
+}
+
 // Returns none if the caller may not see this piece.
 pub fn read_piece(caller: SignedIn<Text>, stored: Private<Piece>) -> Piece? {
   // Only its composer sees a piece that isn't published.
   claim if result is some(piece) { piece.is_published or stored.owner == caller.id }
-  claim if stored.owner == caller.id { result is not none }
+  claim (result is not none) == may_see(caller.id, stored)
+  claim result is none or identical(result, contents_of(stored))
 
   piece = try stored.read(private_rows.read_as(stored.owner))
   if piece.is_published or stored.owner == caller.id { piece } else { none }
@@ -26,12 +39,16 @@ pub fn read_piece(caller: SignedIn<Text>, stored: Private<Piece>) -> Piece? {
 
 // Someone else's draft gets 404, as if it didn't exist.
 pub fn visible_piece(state: State, caller: SignedIn<Text>, id: Str) -> Piece {
+  claim succeeds == (state.pieces.get(id) is some(stored) and may_see(caller.id, stored))
+  claim if succeeds { is_stored_at(result, state, id) }
+
   error.found(read_piece(caller, error.found(state.pieces.get(id))))
 }
 
 // The piece, if this change is made for its composer.
 pub fn own_piece(state: State, tx: Tx, id: Str) -> Piece {
   claim succeeds == (state.pieces.get(id)?.owner == tx.user_id)
+  claim if succeeds { is_stored_at(result, state, id) }
 
   stored = error.found(state.pieces.get(id))
   piece = error.found(stored.read(private_rows.read_as(stored.owner)))

@@ -118,7 +118,8 @@ pub fn ConcertFile.name(self) -> Text { "{@fingerprint()}.{@container.name}" }
 // Adds these bytes of the file to a download, a block at a time.
 pub fn ConcertFile.write(self, bytes: Span, edit to: BodyWriter) -> Sent {
   claim never uses files except [files.read]
-  claim never uses BodyWriter.add except [Sent.add]
+  claim never uses network.io except [Sent.add]
+  claim Sent.new.calls.size <= 1
   claim if succeeds { result.bytes.size == bytes.upto - bytes.from }
 
   // Each byte depends only on its position, so ranges join into the same bytes as a full download.

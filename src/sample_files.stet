@@ -132,7 +132,8 @@ pub fn read(file: SampleFile, from: Size, upto: Size) -> List<u8> {
 // Adds the whole file to a download, a block at a time.
 pub fn write(file: SampleFile, edit to: http.BodyWriter) -> Sent {
   claim never uses files except [files.read]
-  claim never uses http.BodyWriter.add except [Sent.add]
+  claim never uses network.io except [Sent.add]
+  claim Sent.new.calls.size <= 1
   claim every contents: List<u8> {
     if succeeds and holds(file, contents) {
       file.size <= contents.size and result.bytes == contents[..file.size]
