@@ -95,19 +95,22 @@ test "however a file is sent, the channel becomes exactly that file or stays as 
   seed: u64,
   more_samples: u8,
 ) {
-  (sending, file) = (each(Sending.all), noise(seed, 2 * (2 + Int(more_samples))))
+  set_time_limit(120s)
+  file = noise(seed, 2 * (2 + Int(more_samples)))
   with_server(() => {
     ann = sign_up("ann")
     piece = add_piece(ann)
-    _ = upload(ann, piece, "left", 0, 0, "original")
-    ((name, value), body) = sending.request_for(file)
-    status = upload(ann.with_header(name, value), piece, "left", 0, 0, body).status()
-    kept = ann.get("/pieces/{piece}/channels/left").bytes()
-    expect if status == 200 { kept == file } else { kept == "original" }
-    expect status == match sending {
-      :plain | :labeled | :as_identity => 200
-      :first_part | :last_part => 400
-      :gzipped | :in_a_form => 415
+    for sending in Sending.all {
+      _ = upload(ann, piece, "left", 0, 0, "original")
+      ((name, value), body) = sending.request_for(file)
+      status = upload(ann.with_header(name, value), piece, "left", 0, 0, body).status()
+      kept = ann.get("/pieces/{piece}/channels/left").bytes()
+      expect if status == 200 { kept == file } else { kept == "original" }
+      expect status == match sending {
+        :plain | :labeled | :as_identity => 200
+        :first_part | :last_part => 400
+        :gzipped | :in_a_form => 415
+      }
     }
   })
 }
