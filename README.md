@@ -40,7 +40,7 @@ All but `/join`, `/login` and `/healthz` need the token that joining or logging 
 |-|-|
 | `POST /join`, `POST /login` | Takes `name` and `password`. `POST /logout` ends the session, and `DELETE /me` the account |
 | `POST /pieces` | Starts a draft: `title`, `sample_rate`, and `sample_format` (`s16le`, `s24le`, `s32le` or `f32le`) |
-| `PUT /pieces/:id/channels/:name?azimuth=&elevation=&offset=` | Adds or replaces a draft's channel. The body is its samples. `GET` returns them, and `DELETE` removes it |
+| `PUT /pieces/:id/channels/:name?azimuth=&elevation=&offset=` | Adds or replaces a draft's channel. The body is all of its samples, with no file header. `GET` returns them, and `DELETE` removes it |
 | `POST /pieces/:id/publish`, `…/withdraw` | Shows the piece to every member and fixes it, or makes it a draft again |
 | `GET /pieces/:id`, `DELETE /pieces/:id` | Shows the piece and its channels, or deletes them |
 | `POST /venues`, `PUT /venues/:id` | Takes `name`, and `outputs` in order: each a speaker's `name`, `azimuth` and `elevation`, or null to keep it silent |
@@ -78,8 +78,11 @@ The proofs are about calls that return. They trust the library's sign-in, store,
   samples, and with the direction and offset that were sent. Adding or removing one leaves the
   others alone.
 - **Who may do what.** No route changes someone else's piece or venue, or edits a piece while it's
-  published. Handlers see inside a piece only by the lookups in src/access.stet. Those always give a
-  composer their own piece, and give anyone else the same answer whether or not a draft exists.
+  published. Handlers see inside a piece only by the lookups in src/access.stet. Those give the piece
+  as it's stored, always to its composer, and to others exactly when it's published. Others get the
+  same answer whether or not a draft exists.
+- **Long changes.** No change to the store touches more than one piece, even when an account is
+  closed.
 
 **Checked on every call,** by a check that's proved to be enough
 - Every channel has a speaker of its own, and no other choice of the venue's speakers has a lower
@@ -100,7 +103,10 @@ The proofs are about calls that return. They trust the library's sign-in, store,
   download which has begun goes on or breaks off as NOTES.md says.
 - That no whole reply, list or page of a list gives away a draft or a withdrawn piece.
 - That each upload has a file of its own with the bytes that were sent, and that acknowledged
-  uploads survive crashes and disk faults, are stored once, and go when deleted.
+  uploads survive crashes and disk faults, are stored once, and go when deleted, even on a full disk.
+- That an upload is refused if its headers say that it's part of a file, compressed or a form.
+- That all of a closed account goes. slow/close_account.py, which is run by hand, closes the largest
+  one while another member works.
 
 **Not checked**
 - A channel's file whose bytes are changed on the disk is served as it now is. A download doesn't
