@@ -6,13 +6,6 @@
   So a published piece can be downloaded by anyone who can reach the server. They can also fill the
   disk: each account may keep 256 GiB, and its 300 uploads don't count until they've arrived. The
   alternative is to join by invitation.
-- **Can a venue be unsuitable because of where its speakers are?** The spec gives no largest change
-  of direction, so only a venue with too few speakers is unsuitable. An arrangement reports each
-  channel's change, for the technician to judge.
-- **May the least total put two neighbors the wrong way round?** It can, once they're off the
-  horizon. Take channels at 0 and 30 degrees and speakers at 30 and 60, all 30 degrees up. It's a
-  little shorter to leave the second where it is and move the first past it, so the server does.
-  Adding up the squares of the changes would keep them in order, but that isn't the spec's total.
 - **Should a download notice samples that were damaged on the disk?** It doesn't, and sends them with
   200. A channel's `sha256` can only check the whole channel, so checking a range would take a
   stored hash for each block.
@@ -21,8 +14,6 @@
   samples for the usual header. Refusing it would mean guessing from the first bytes.
 - **Should an upload have to give its elevation?** It's 0 if it's left out, and so also if it's
   misspelled, as in `elev=45`. Only the reply shows that.
-- **Should an edit be able to depend on what's there?** The last one wins. A `PUT` ignores
-  `If-Match` and `If-None-Match`, so even `If-None-Match: *` replaces a channel for good.
 
 ## Rules that must always hold
 1. My samples reach the loudspeaker exactly as I uploaded them, and everything else is silence.
@@ -41,6 +32,10 @@
 - Where swapping two channels' speakers would leave the total the same, the larger of their two
   changes is kept as small as it can be. Other ties go by the order of the outputs and the order in
   which the channels were added. So uploading the same channels in another order can change one.
+- The least total stands, even where it puts two neighbors the wrong way round, as it can off the
+  horizon.
+- Where its speakers stand never makes a venue unsuitable. Only having too few does.
+- The last edit wins. A `PUT` ignores `If-Match` and `If-None-Match`.
 - The file starts at offset 0, so silence before the earliest channel is kept.
 - An upload has to be one or more whole samples, and has to give its azimuth and offset.
 - An upload can't be resumed or sent in parts: one with a `Content-Range` gets 400. One that has a
