@@ -1,7 +1,7 @@
 // What the scenes share. They run the real server on a simulated network, disk and clock.
 import json
 import random
-import server/scenarios { Reply, TestClient, anonymous, as_user }
+import server/scenarios { Reply, TestClient, anonymous, as_user, stored_rows }
 import ./main
 
 pub fn with_server(scenario: fn()) { scenarios.run(main.main, scenario) }
@@ -72,3 +72,17 @@ pub fn request_head(member: TestClient, method: Str, path: Str, body_size: Size 
   "{method} {path} HTTP/1.1\r\nhost: 127.0.0.1\r\nconnection: close\r\n{headers}"
     + "content-length: {body_size}\r\n\r\n"
 }
+
+// Says whether the bytes are right, so that a failure doesn't print megabytes.
+pub fn has_body(reply: Reply, status: Int, expected: [u8]) -> Bool {
+  reply.end == :status(status) and reply.bytes() == expected
+}
+
+pub fn file_id(piece: Str, name: Str) -> Text {
+  rows = stored_rows("pieces")
+  stored = rows.first_where(row => row.key.contains(piece)) else panic("the piece isn't stored")
+  json.parse(stored.value).at("row").at("channels").at(name).at("file").at("id").text()
+}
+
+// Where this channel is on the server's disk.
+pub fn samples_path(piece: Str, name: Str) -> Text { "data/channels/{file_id(piece, name)}" }
