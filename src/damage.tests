@@ -1,4 +1,5 @@
 // Channels whose bytes have been changed on the disk.
+import random
 import server/scenarios { Reply, TestClient, kill, read_file_bytes, start, write_file }
 import ./helpers {
   add_piece, add_venue, file_path, get_range, has_body, noise, samples_path, sign_up, upload,
@@ -61,6 +62,82 @@ test "a long channel is sent as far as its damage, and ranges away from that sti
     expect has_body(get_range(ann, raw, "14097154-"), 206, samples[14_097_154..])
     for path in [raw, "/pieces/{piece}/channels/x"] {
       expect breaks_off_within(ann.get(path), samples[..12_000_000])
+    }
+  })
+}
+
+type Damage = flip_bit | zero_run | swap_halves | shift | take_neighbors_bytes
+
+// The damage keeps the file's size, so that only its contents give it away.
+fn Damage.done_to(self, samples: [u8], neighbor: [u8], at: Size) -> List<u8> {
+  (size, half) = (samples.size, samples.size / 2)
+  List.filled_by(size, i => match self {
+    :flip_bit => if i == at { samples[i] ^ 0x80 } else { samples[i] }
+    :zero_run => if at <= i < at + 512 { 0 } else { samples[i] }
+    :swap_halves => samples[(i + half) % size]
+    :shift => samples[if i >= at { max(i - 1, 0) } else { i }]
+    :take_neighbors_bytes => neighbor[i]
+  })
+}
+
+// 4,096 16-bit samples make two of a disk's blocks.
+const sample_counts = [1, 2, 2_047, 2_049, 4_096, 5_000]
+
+test "whatever the damage, a download has the uploaded samples or fails, and spares the rest" (
+  seed: u64,
+  is_24_bit: Bool,
+) {
+  set_time_limit(120s)
+  var rng = random.new(seed)
+  (format, width) = if is_24_bit { ("s24le", 3) } else { ("s16le", 2) }
+  size = sample_counts[rng.below(sample_counts.size)] * width
+  (names, channels) = (["left", "right"], [noise(seed, size), noise(~seed, size)])
+
+  // The right channel starts a sample late, and the output between the two is unused.
+  silence = List.filled(width, u8(0))
+  (left, right) = (channels[0] + silence, silence + channels[1])
+  var whole = List<u8>()
+  for frame in 0..=size / width {
+    whole.extend(concat([left.chunk(frame, width), silence, right.chunk(frame, width)]))
+  }
+
+  with_server(() => {
+    ann = sign_up("ann")
+    piece = add_piece(ann, format)
+    for n in 0..2 {
+      _ = upload(ann, piece, names[n], 30 - 60 * n, n, channels[n])
+    }
+
+    raw = file_path(ann, piece, add_venue(ann, [30, none, -30]))
+    paths = names.map(name => samples_path(piece, name))
+    for damage in Damage.all {
+      (hit, at) = (rng.below(2), rng.below(size))
+      damaged = damage.done_to(channels[hit], channels[1 - hit], at)
+      write_file(paths[hit], damaged)
+
+      // One range is anywhere, and the other is short and begins in the frame where damage does.
+      near = (at / width + hit) * 3 * width + rng.below(3 * width)
+      for (from, longest) in [(rng.below(whole.size), whole.size), (near, 3 * width)] {
+        upto = min(from + 1 + rng.below(longest), whole.size)
+        reply = get_range(ann, raw, "{from}-{upto - 1}")
+        needs_it = List
+          .filled_by(upto - from, i => (from + i) / width)
+          .any(slot => { slot % 3 == 2 * hit and 0 <= slot / 3 - hit < size / width })
+
+        expect has_body(reply, 206, whole[from..upto])
+          or (needs_it and is_refused_as_damaged(reply, names[hit]))
+      }
+
+      for n in 0..2 {
+        reply = ann.get("/pieces/{piece}/channels/{names[n]}")
+        expect if n == hit and damaged != channels[n] {
+          is_refused_as_damaged(reply, names[n])
+        } else {
+          has_body(reply, 200, channels[n])
+        }
+      }
+
+      write_file(paths[hit], channels[hit])
     }
   })
 }
