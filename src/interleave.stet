@@ -67,11 +67,15 @@ fn Layout.frames_of(self, bytes: Span) -> Span {
   Span { from: bytes.from / @frame_size(), upto: bytes.upto.ceil_div(@frame_size()) }
 }
 
-// Which of its samples the track plays during these frames.
-fn Track.samples_in(self, frames: Span) -> Span {
+// Which of this output's samples the span has some of. It may miss the output in its first frame
+// and in its last.
+fn Layout.samples_in(self, output: Size, bytes: Span) -> Span {
+  (track, frame_size, column) = (@tracks[output], @frame_size(), output * @width)
+  first = bytes.from / frame_size + if bytes.from % frame_size >= column + @width { 1 } else { 0 }
+  after_last = bytes.upto / frame_size + if bytes.upto % frame_size > column { 1 } else { 0 }
   Span {
-    from: (frames.from - @offset).clamp(0, @sample_count),
-    upto: (frames.upto - @offset).clamp(0, @sample_count),
+    from: (first - track.offset).clamp(0, track.sample_count),
+    upto: (after_last - track.offset).clamp(0, track.sample_count),
   }
 }
 
@@ -80,8 +84,20 @@ pub fn Layout.needed(self, output: Size, bytes: Span) -> Span {
   // It never reaches past the channel's end.
   claim result.upto <= @tracks[output].sample_count * @width
 
-  samples = @tracks[output].samples_in(@frames_of(bytes))
+  // Its first and last samples overlap the span, so a range only reads the channels that it plays.
+  claim if result.from < result.upto {
+    bytes.from < @position_of(output, result.from / @width) + @width
+      and @position_of(output, result.upto / @width - 1) < bytes.upto
+  }
+
+  samples = @samples_in(output, bytes)
+  proof samples_overlap(self, output, bytes)
   Span { from: samples.from * @width, upto: samples.upto * @width }
+}
+
+// Where this sample of an output's channel begins.
+spec fn Layout.position_of(self, output: Int, sample: Int) -> Int {
+  (((@tracks.get(output)?.offset else 0) + sample) * @tracks.size + output) * @width
 }
 
 // Returns a span of the interleaved bytes, given the `needed` part of each channel. Each byte
@@ -95,7 +111,7 @@ pub fn Layout.assemble(self, bytes: Span, excerpts: [List<u8>]) -> List<u8> {
   }
 
   frames = @frames_of(bytes)
-  block = @assemble_frames(frames, excerpts)
+  block = @assemble_frames(bytes, excerpts)
   skipped = bytes.from - frames.from * @frame_size()
   prove every channels: List<List<u8>> {
     if @are_cut_from(excerpts, channels, bytes) {
@@ -105,32 +121,29 @@ pub fn Layout.assemble(self, bytes: Span, excerpts: [List<u8>]) -> List<u8> {
     prove every at in 0..bytes.size() {
       block[skipped + at] == @byte_at(channels, bytes.from + at)
     } by {
-      excerpts_suffice(self, frames, excerpts, channels, skipped + at)
+      excerpts_suffice(self, bytes, excerpts, channels, skipped + at)
     }
   }
 
   copy block[skipped..skipped + bytes.size()]
 }
 
-fn Layout.assemble_frames(self, frames: Span, excerpts: [List<u8>]) -> List<u8> {
+// Returns the whole frames that the span touches, with silence for the samples that it misses.
+fn Layout.assemble_frames(self, bytes: Span, excerpts: [List<u8>]) -> List<u8> {
   require excerpts.size == @tracks.size
-  claim result.size == (frames.upto - frames.from) * (@tracks.size * @width)
-  claim every at, byte in result { byte == @excerpt_byte_at(frames, excerpts, at) }
+  claim result.size == @frames_of(bytes).size() * (@tracks.size * @width)
+  claim every at, byte in result { byte == @excerpt_byte_at(bytes, excerpts, at) }
 
-  frame_size = @frame_size()
+  (frames, frame_size) = (@frames_of(bytes), @frame_size())
   var block = List.filled(frames.size() * frame_size, u8(0))
   for output, track in @tracks {
     invariant every at, byte in block {
       byte
-        == if at % frame_size < output * @width {
-          @excerpt_byte_at(frames, excerpts, at)
-        } else {
-          0
-        }
+        == if at % frame_size < output * @width { @excerpt_byte_at(bytes, excerpts, at) } else { 0 }
     }
 
-    first_frame = max(track.offset - frames.from, 0)
-    count = track.samples_in(frames).size()
+    samples = @samples_in(output, bytes)
+    (first_frame, count) = (max(track.offset + samples.from - frames.from, 0), samples.size())
     spread(edit block, frame_size, first_frame, output * @width, excerpts[output], count, @width)
   }
 

@@ -54,3 +54,10 @@ test "every range agrees with a plain interleaving" (width: Width, shapes: FewTr
     }
   }
 }
+
+test "a range needs nothing of a channel that it passes by in its first or last frame" {
+  layout = Layout { width: 2, tracks: List.filled(3, Track { sample_count: 2 }) }
+  needed = List.filled_by(3, output => layout.needed(output, Span { from: 5, upto: 7 }))
+  expect needed[0] == Span { from: 2, upto: 4 } and needed[2] == Span { from: 0, upto: 2 }
+  expect needed[1].size() == 0
+}
