@@ -7,7 +7,9 @@ import server/scenarios {
   count_files_containing, day, kill, main_host, move_clock, power_loss, set_disk_fault, start, wait,
   write,
 }
-import ./helpers { add_piece, noise, request_head, sign_up, upload, venue_json, with_server }
+import ./helpers {
+  add_piece, has_files_for, noise, request_head, sign_up, upload, venue_json, with_server,
+}
 
 with scenarios
 
@@ -146,6 +148,7 @@ test "the file of a refused, replaced or removed channel is soon deleted" {
     _ = ann.delete("/pieces/{piece}/channels/right")
     wait(10s)
     expect ["refused", "replaced", "removed!"].all(samples => count_files_containing(samples) == 0)
+    expect has_files_for(1)
     expect ann.get("/pieces/{piece}/channels/left").body == "retained"
   })
 }
@@ -204,6 +207,7 @@ test "an upload whose file can't be finished leaves nothing behind, even without
     is_saved = ann.get("/pieces/{piece}").int_at("channels.size") == 1
     if reply.end is :status(201) { expect is_saved }
     expect count_files_containing("unfinished") == if is_saved { 1 } else { 0 }
+    expect has_files_for(if is_saved { 1 } else { 0 })
   })
 }
 
@@ -294,6 +298,6 @@ test "the file of an upload that a crash cut off is gone 9 hours later" {
     start([])
     expect count_files_containing("cut off ") == 1
     wait(9h)
-    expect count_files_containing("cut off ") == 0
+    expect count_files_containing("cut off ") == 0 and has_files_for(0)
   })
 }

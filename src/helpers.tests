@@ -1,7 +1,7 @@
 // What the scenes share. They run the real server on a simulated network, disk and clock.
 import json
 import random
-import server/scenarios { Reply, TestClient, anonymous, as_user, stored_rows }
+import server/scenarios { Reply, TestClient, anonymous, as_user, main_host, stored_rows }
 import ./main
 
 pub fn with_server(scenario: fn()) { scenarios.run(main.main, scenario) }
@@ -86,3 +86,13 @@ pub fn file_id(piece: Str, name: Str) -> Text {
 
 // Where this channel is on the server's disk.
 pub fn samples_path(piece: Str, name: Str) -> Text { "data/channels/{file_id(piece, name)}" }
+
+pub fn checksums_path(piece: Str, name: Str) -> Text { "data/checksums/{file_id(piece, name)}" }
+
+// Whether the disk has the samples and the checksums of this many channels, and of no others.
+pub fn has_files_for(channel_count: Int) -> Bool {
+  paths = main_host().edit_disk(disk => disk.files.keys())
+  ["data/channels/", "data/checksums/"].all(folder => {
+    paths.count(path => path.contains(folder)) == channel_count
+  })
+}

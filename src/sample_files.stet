@@ -1,4 +1,5 @@
-// Keeps each channel's samples in a file of its own, which never changes once it's written.
+// Keeps each channel's samples in a file of its own, which never changes once it's written, and
+// their checksums in another.
 //
 // An upload is listed in the store before its file is made, and the file is synced before a piece
 // refers to it. So a crash loses nothing that was acknowledged, and leaves no file behind for good.
@@ -11,6 +12,7 @@ import server/http
 import server/jobs { Queue }
 import server/rules
 import ./body { Sent }
+import ./checksums { Summer }
 import ./piece { SampleFile }
 import ./state { database, Removals, State }
 
@@ -19,16 +21,19 @@ pub const upload_time_limit = 8h
 // How much is read or assembled at a time, which bounds the memory that a download takes.
 pub const block_size = 1 << 20
 
-pub type Folder { path: Path }
+pub type Folders { samples: Path, checksums: Path }
 
-pub fn open_folder() -> Folder {
+pub fn open_folders() -> Folders {
   data = settings.path("DATA") else "data"
-  path: Path = "{data}/channels"
-  io.make_folders(path)
-  Folder { path }
+  folders = Folders { samples: "{data}/channels", checksums: "{data}/checksums" }
+  io.make_folders(folders.samples)
+  io.make_folders(folders.checksums)
+  folders
 }
 
-fn path_of(id: Str) -> Path { "{settings.Given<Folder>.get().path}/{id}" }
+fn path_of(id: Str) -> Path { "{settings.Given<Folders>.get().samples}/{id}" }
+
+fn checksums_path(id: Str) -> Path { "{settings.Given<Folders>.get().checksums}/{id}" }
 
 pub fn add_upkeep(edit router: http.Router<Text>) {
   router.background(() => Removals {}.run_calls(database, :one_peer, remove))
@@ -39,6 +44,7 @@ pub fn add_upkeep(edit router: http.Router<Text>) {
 
 fn remove(job: jobs.Job<Text>) {
   io.remove(path_of(job.value)) catch e { fail e.error() }
+  io.remove(checksums_path(job.value)) catch e { fail e.error() }
 }
 
 // Any bytes would pass for samples, so only the headers can show that a body is something else.
@@ -78,21 +84,29 @@ pub fn receive(
   }
 }
 
-// This writes straight to the file's own name, so that abandoning the upload removes all of it.
+// This writes straight to the files' own names, so that abandoning the upload removes all of it.
 fn save_body(id: Str, request: http.Request, edit out: http.Stream) -> SampleFile {
-  // All that it has written has been synced.
-  claim if succeeds { result.id == id and io.File.sync returned _ }
+  // All the samples that it has written have been synced.
+  claim if succeeds {
+    result.id == id and any path_of(named) returned path {
+      named == id and any io.File.sync(synced) returned _ { synced.name == path.display() }
+    }
+  }
+
   claim before io.File.add(_, _) { io.File.sync never called }
 
-  var hash = sha256.Sha256.new()
+  var hash = sha256.Sha256.new(), summer = Summer(id)
   {
-    file = io.open_to_write(path_of(id))
+    (file, sums) = (io.open_to_write(path_of(id)), io.open_to_write(checksums_path(id)))
     out.each_chunk(request, chunk => {
       hash.add(chunk)
       file.add(chunk)
+      sums.add(summer.add(chunk))
     })
 
+    sums.add(summer.end_page())
     file.sync()
+    sums.sync()
   } catch io.Error(e) {
     fail e.no_effect_error()
   }
