@@ -8,7 +8,7 @@ import ./access
 import ./direction { Azimuth, Direction, Elevation }
 import ./piece { Channel, ChannelName, Piece }
 import ./pieces
-import ./sample_files { upload_time_limit }
+import ./sample_files { Damaged, upload_time_limit }
 import ./samples { max_channel_bytes, Offset }
 import ./state { database }
 
@@ -76,8 +76,10 @@ fn download(caller: SignedIn<Text>, edit out: http.Stream, request: Request, id:
 
   out.send_with(http.download("{name}.raw", []), to => {
     to.set_length(file.size)
-    _ = sample_files.write(file, edit to)
-  })
+    _ = sample_files.write(name, file, edit to)
+  }) catch Damaged(damaged) {
+    damaged.report(edit out)
+  }
 }
 
 fn delete(caller: SignedIn<Text>, request: Request, id: Str, name: Str) -> http.Response {

@@ -18,12 +18,14 @@ pub table Container | media_type: Str {
   wav               | "audio/wav"
 }
 
-// A header, and then the interleaved samples. `sources` has each output's stored channel.
+// A header, and then the interleaved samples. `sources` has each output's stored channel, and
+// `names` has what it's called, for saying which one is damaged.
 pub type ConcertFile {
   pub readonly container: Container,
   header: List<u8>,
   layout: Layout,
   sources: List<SampleFile?>,
+  names: List<Text?>,
 }
   claim @sources.size == @layout.tracks.size
   claim every output, source in @sources {
@@ -87,7 +89,8 @@ pub fn ConcertFile.new(arranged: Arrangement, container: Container) -> ConcertFi
     :wav => wav.header(layout, sample_format, sample_rate)
   }
 
-  ConcertFile { container, header, layout, sources: arranged.parts.map(part => part?.channel.file) }
+  sources = arranged.parts.map(part => part?.channel.file)
+  ConcertFile { container, header, layout, sources, names: arranged.parts.map(part => part?.name) }
 }
 
 // The padding needs no code of its own, since all that follows the last frame is zero.
@@ -102,7 +105,7 @@ pub fn ConcertFile.size(self) -> Size {
 // A hash of everything that the file's bytes depend on, and of nothing else.
 pub fn ConcertFile.fingerprint(self) -> Text {
   // A new field won't compile until it's listed here.
-  ConcertFile { container, header, layout, sources } = self
+  ConcertFile { container, header, layout, sources, names: _ } = self
   var hash = sha256.Sha256.new()
   hash.add("{container.name} {codec.hex(header)} {layout.width}\n")
   for output, track in layout.tracks {
@@ -179,7 +182,8 @@ fn ConcertFile.read_block(self, bytes: Span) -> List<u8> {
     needed = @layout.needed(output, bytes)
     excerpts.push(
       if source is some(file) and needed.size() > 0 {
-        sample_files.read(file, needed.from, needed.upto)
+        name = @names[output] else panic("a stored channel has a name")
+        sample_files.read(name, file, needed.from, needed.upto)
       } else {
         []
       }

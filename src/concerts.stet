@@ -8,6 +8,7 @@ import ./arrangement { Arrangement }
 import ./concert_file { ConcertFile, Container }
 import ./direction
 import ./interleave { Span }
+import ./sample_files { Damaged }
 import ./state { database }
 
 pub fn add_routes(edit router: http.Router<Text>) {
@@ -74,9 +75,15 @@ fn find_file(caller: SignedIn<Text>, request: Request, id: Str, name: Str) -> Co
 fn download(caller: SignedIn<Text>, edit out: http.Stream, request: Request, id: Str, name: Str) {
   file = find_file(caller, request, id, name)
   send(file, request, edit out) catch e {
-    // A channel also can't be read if it has just been deleted. Say so, and don't invite a retry.
-    if e.status == 503 { _ = find_file(caller, request, id, name) }
-    fail e
+    match e {
+      Damaged(damaged) => damaged.report(edit out)
+      error.Error(failure) => {
+        // A channel also can't be read if it has just been deleted. Say so, and don't invite a
+        // retry.
+        if failure.status == 503 { _ = find_file(caller, request, id, name) }
+        fail failure
+      }
+    }
   }
 }
 

@@ -6,13 +6,14 @@
 import codec
 import error
 import io
+import json
 import settings
 import sha256
 import server/http
 import server/jobs { Queue }
 import server/rules
 import ./body { Sent }
-import ./checksums { Summer }
+import ./checksums { entry_size, page_size, Summer }
 import ./piece { SampleFile }
 import ./state { database, Removals, State }
 
@@ -120,13 +121,59 @@ pub spec fn holds(file: SampleFile, contents: [u8]) -> Bool {
   every path_of(id) returned path { id != file.id or io.holds(path.display(), contents) }
 }
 
-// Returns these bytes of the file. It fails with 503 if the file has been removed, as it may be
-// while a download is under way.
-pub fn read(file: SampleFile, from: Size, upto: Size) -> List<u8> {
-  require from < upto
+// A channel whose samples have changed on the disk.
+pub data Damaged { name: Text, file_id: Text }
+
+// Answers the download with 500, or breaks it off if it has begun. The library's own replies can't
+// name the channel at that status.
+pub fn Damaged.report(self, edit out: http.Stream) {
+  Log.line("the samples in the file {@file_id} are damaged")
+  body = json.object()
+    .put("error", "damaged_channel")
+    .put("message", "the channel is damaged, so its composer has to upload it again")
+    .put("channel", @name)
+  out.send(http.json(500, body.finish()))
+}
+
+// Returns these bytes of the named channel's file, unless a page that they're in is damaged.
+pub fn read(name: Str, file: SampleFile, from: Size, upto: Size) -> List<u8> {
+  require from < upto <= file.size
   claim never uses files except [files.read]
 
   // It never makes up a byte that the file doesn't have.
+  claim every contents: List<u8> {
+    if succeeds and holds(file, contents) {
+      upto <= contents.size and result == contents[from..upto]
+    }
+  }
+
+  first_page = from / page_size
+  start = first_page * page_size
+  pages = read_unchecked(file, start, min(upto.round_up(page_size), file.size))
+  if not are_intact(file, first_page, pages) { fail Damaged { name, file_id: file.id } }
+  copy pages[from - start..upto - start]
+}
+
+fn are_intact(file: SampleFile, first_page: Size, pages: [u8]) -> Bool {
+  entries = read_entries(file, first_page, pages.size)
+  checksums.judge(file.id, first_page, pages, entries) is not :damaged
+}
+
+// Returns what the disk has of the entries for `size` bytes from this page on.
+fn read_entries(file: SampleFile, first_page: Size, size: Size) -> List<u8> {
+  var entries = List.filled(checksums.entries_size(size), u8(0))
+  count = io.open(checksums_path(file.id)).read_at(first_page * entry_size, edit entries) catch e {
+    if e.reason is :missing { 0 } else { fail e.error() }
+  }
+
+  entries.truncate(count)
+  entries
+}
+
+// This fails with 503 if the file has been removed, as it may be while a download is under way.
+fn read_unchecked(file: SampleFile, from: Size, upto: Size) -> List<u8> {
+  require from < upto
+  claim never uses files except [files.read]
   claim every contents: List<u8> {
     if succeeds and holds(file, contents) {
       upto <= contents.size and result == contents[from..upto]
@@ -144,7 +191,7 @@ pub fn read(file: SampleFile, from: Size, upto: Size) -> List<u8> {
 }
 
 // Adds the whole file to a download, a block at a time.
-pub fn write(file: SampleFile, edit to: http.BodyWriter) -> Sent {
+pub fn write(name: Str, file: SampleFile, edit to: http.BodyWriter) -> Sent {
   claim never uses files except [files.read]
   claim never uses network.io except [Sent.add]
   claim Sent.new.calls.size <= 1
@@ -162,7 +209,7 @@ pub fn write(file: SampleFile, edit to: http.BodyWriter) -> Sent {
       }
     }
 
-    sent.add(edit to, read(file, from, min(from + block_size, file.size)))
+    sent.add(edit to, read(name, file, from, min(from + block_size, file.size)))
   }
 
   sent
