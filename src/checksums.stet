@@ -53,6 +53,15 @@ fn sum_in(entries: [u8], file_id: Str, first_page: Size, index: Size) -> u64? {
   if seal == seal_of(sum, seed_for(file_id, first_page + index)) { sum } else { none }
 }
 
+// Whether there's a sound entry for each page in `size` bytes from this page on.
+pub fn has_sums(file_id: Str, first_page: Size, size: Size, entries: [u8]) -> Bool {
+  for index in 0..size.ceil_div(page_size) {
+    if sum_in(entries, file_id, first_page, index) is none { return false }
+  }
+
+  true
+}
+
 // `unknown` means that an entry is missing or damaged, which says nothing about its page.
 pub type Verdict = intact | damaged | unknown
 

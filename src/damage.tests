@@ -1,9 +1,13 @@
 // Channels whose bytes have been changed on the disk.
 import random
-import server/scenarios { Reply, TestClient, kill, read_file_bytes, start, write_file }
+import tasks
+import server/scenarios {
+  Reply, TestClient, checkpoint, kill, main_host, power_loss, read_file_bytes, remove_file,
+  set_disk_fault, start, wait, write_file,
+}
 import ./helpers {
-  add_piece, add_venue, file_path, get_range, has_body, noise, samples_path, sign_up, upload,
-  with_server,
+  add_piece, add_venue, checksums_path, file_path, get_range, has_body, has_files_for, noise,
+  samples_path, sign_up, upload, with_server,
 }
 
 with scenarios
@@ -139,5 +143,126 @@ test "whatever the damage, a download has the uploaded samples or fails, and spa
 
       write_file(paths[hit], channels[hit])
     }
+  })
+}
+
+// A piece of one channel named x, with the addresses of its raw file and of its files on the disk.
+data Solo { piece: Text, raw: Text, samples: Text, checksums: Text }
+
+fn add_solo(composer: TestClient, samples: [u8]) -> Solo {
+  piece = add_piece(composer)
+  _ = upload(composer, piece, "x", 0, 0, samples)
+  raw = file_path(composer, piece, add_venue(composer, [0]))
+  Solo { piece, raw, samples: samples_path(piece, "x"), checksums: checksums_path(piece, "x") }
+}
+
+// Older versions stored the same rows and samples, and no checksums.
+fn add_old_solo(composer: TestClient, samples: [u8]) -> Solo {
+  solo = add_solo(composer, samples)
+  remove_file(solo.checksums)
+  solo
+}
+
+test "a channel from before there were checksums is sent only if it's as it was uploaded" {
+  with_server(() => {
+    ann = sign_up("ann")
+    (first, second) = (add_old_solo(ann, "L1L2L3L4"), add_old_solo(ann, "R1R2R3R4"))
+    kill()
+    change_byte(first.samples, 7)
+    for _ in 0..2 {
+      start([])
+      expect has_body(ann.get(second.raw), 200, "R1R2R3R4")
+      expect is_refused_as_damaged(ann.get(first.raw), "x")
+      expect is_refused_as_damaged(ann.get("/pieces/{first.piece}/channels/x"), "x")
+    }
+
+    // An operator restores it from a backup.
+    write_file(first.samples, "L1L2L3L4")
+    expect has_body(ann.get(first.raw), 200, "L1L2L3L4")
+  })
+}
+
+test "an older channel that's missing or short answers as any other does, until it's restored" {
+  with_server(() => {
+    ann = sign_up("ann")
+    solo = add_old_solo(ann, noise(1, 10_000))
+    remove_file(solo.samples)
+    expect ann.get(solo.raw).status() == 503
+    write_file(solo.samples, noise(1, 9_000))
+    for reply in [ann.get(solo.raw), get_range(ann, solo.raw, "0-1")] {
+      expect reply.status() == 500 and not reply.contains("damaged_channel")
+    }
+
+    write_file(solo.samples, noise(1, 10_000))
+    expect has_body(ann.get(solo.raw), 200, noise(1, 10_000))
+  })
+}
+
+type Loss = removed | emptied | changed | swapped
+
+test "lost checksums are made again, after which new damage spoils only the ranges near it" {
+  (loss, samples) = (each(Loss.all), noise(1, 20_000))
+  with_server(() => {
+    ann = sign_up("ann")
+    (solo, other) = (add_solo(ann, samples), add_solo(ann, noise(2, 20_000)))
+    match loss {
+      :removed => remove_file(solo.checksums)
+      :emptied => write_file(solo.checksums, "")
+      :changed => change_byte(solo.checksums, 3)
+      :swapped => write_file(solo.checksums, read_file_bytes(other.checksums) else [])
+    }
+
+    expect has_body(get_range(ann, solo.raw, "0-999"), 206, samples[..1_000])
+    power_loss()
+    change_byte(solo.samples, 19_999)
+    start([])
+    expect has_body(get_range(ann, solo.raw, "0-9999"), 206, samples[..10_000])
+    expect is_refused_as_damaged(ann.get(solo.raw), "x")
+  })
+}
+
+test "on a full disk, an older channel is still sent, and still checked" {
+  samples = noise(1, 20_000)
+  with_server(() => {
+    ann = sign_up("ann")
+    solo = add_old_solo(ann, samples)
+    set_disk_fault(:full)
+    expect has_body(ann.get(solo.raw), 200, samples)
+    set_disk_fault(:ok)
+    change_byte(solo.samples, 0)
+    expect has_body(get_range(ann, solo.raw, "10000-"), 206, samples[10_000..])
+    expect is_refused_as_damaged(ann.get(solo.raw), "x")
+  })
+}
+
+test "whatever fails while older channels are first read, no damage is sent and none is imagined" {
+  set_time_limit(120s)
+  with_server(() => {
+    ann = sign_up("ann")
+    solos = [add_old_solo(ann, "L1L2"), add_old_solo(ann, "L1L2")]
+    change_byte(solos[1].samples, 0)
+    replies = simulate(() => tasks.map_index(4, i => ann.get(solos[i % 2].raw)))
+    for i, reply in replies {
+      if reply.end is :status(200) { expect i % 2 == 0 and reply.body == "L1L2" }
+      if reply.body.contains("damaged_channel") { expect i % 2 == 1 }
+    }
+
+    expect has_body(ann.get(solos[0].raw), 200, "L1L2")
+    expect is_refused_as_damaged(ann.get(solos[1].raw), "x")
+  })
+}
+
+test "an older channel that's deleted as it's first read leaves no file" {
+  set_time_limit(120s)
+  with_server(() => {
+    ann = sign_up("ann")
+    solo = add_old_solo(ann, "L1L2")
+    (reply, _) = simulate(only: [], () => {
+      tasks.all(() => ann.get(solo.raw), () => ann.delete("/pieces/{solo.piece}"))
+    })
+
+    expect has_body(reply, 200, "L1L2") or reply.status() == 404
+    wait(10s)
+    expect has_files_for(0)
   })
 }

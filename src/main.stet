@@ -7,12 +7,14 @@ import system
 import server/auth
 import server/config
 import server/http
+import server/mailbox
 import server/members
 import server/private_rows
 import server/saved_state
 import ./access
 import ./accounts
 import ./channels
+import ./checksum_files { Rebuilder }
 import ./concerts
 import ./pieces
 import ./privacy
@@ -30,6 +32,9 @@ claim never uses private_rows.read_as except [
 
 claim never uses private_rows.Private.read_for_index except [state.PieceIndexes.add_keys]
 
+// No route reads a channel's samples except through the check for damage.
+claim never uses sample_files.read_unchecked except [sample_files.read, checksum_files.read_through]
+
 fn add_routes(edit router: http.Router<Text>) {
   accounts.add_routes(edit router)
   pieces.add_routes(edit router)
@@ -37,6 +42,7 @@ fn add_routes(edit router: http.Router<Text>) {
   venues.add_routes(edit router)
   concerts.add_routes(edit router)
   sample_files.add_upkeep(edit router)
+  checksum_files.add_upkeep(edit router)
   router.health("/healthz", () => true)
 }
 
@@ -61,7 +67,7 @@ fn main() {
   // Check the settings first, since opening the data may upgrade it, and that can't be undone.
   http_config.validate(host)
   with saved_state.Store = database.open() {
-    with settings.Given = settings.give(sample_files.open_folders()) {
+    with settings.Given = settings.give(sample_files.open_folders()), Rebuilder = mailbox.new() {
       // Up to four cores serve requests. They share what's provided above, and each has its own
       // copy of anything that's created inside this call.
       cores.each(config.core_count(port), _ => {

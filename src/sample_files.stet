@@ -13,7 +13,8 @@ import server/http
 import server/jobs { Queue }
 import server/rules
 import ./body { Sent }
-import ./checksums { entry_size, page_size, Summer }
+import ./checksum_files
+import ./checksums { page_size, Summer }
 import ./piece { SampleFile }
 import ./state { database, Removals, State }
 
@@ -32,9 +33,9 @@ pub fn open_folders() -> Folders {
   folders
 }
 
-fn path_of(id: Str) -> Path { "{settings.Given<Folders>.get().samples}/{id}" }
+pub fn path_of(id: Str) -> Path { "{settings.Given<Folders>.get().samples}/{id}" }
 
-fn checksums_path(id: Str) -> Path { "{settings.Given<Folders>.get().checksums}/{id}" }
+pub fn checksums_path(id: Str) -> Path { "{settings.Given<Folders>.get().checksums}/{id}" }
 
 pub fn add_upkeep(edit router: http.Router<Text>) {
   router.background(() => Removals {}.run_calls(database, :one_peer, remove))
@@ -43,6 +44,7 @@ pub fn add_upkeep(edit router: http.Router<Text>) {
   })
 }
 
+// The samples go first, so that checksums which are saved meanwhile are seen to be left over.
 fn remove(job: jobs.Job<Text>) {
   io.remove(path_of(job.value)) catch e { fail e.error() }
   io.remove(checksums_path(job.value)) catch e { fail e.error() }
@@ -147,31 +149,31 @@ pub fn read(name: Str, file: SampleFile, from: Size, upto: Size) -> List<u8> {
     }
   }
 
+  // What it returns is cut from the very pages that passed the check.
+  claim if succeeds {
+    any checksum_files.are_intact(checked, first, pages) returned true {
+      start = first * page_size
+      identical(checked, file)
+        and start <= from
+        and upto <= start + pages.size
+        and result == pages[from - start..upto - start]
+    }
+  }
+
   first_page = from / page_size
   start = first_page * page_size
   pages = read_unchecked(file, start, min(upto.round_up(page_size), file.size))
-  if not are_intact(file, first_page, pages) { fail Damaged { name, file_id: file.id } }
+  if not checksum_files.are_intact(file, first_page, pages) {
+    fail Damaged { name, file_id: file.id }
+  }
+
   copy pages[from - start..upto - start]
 }
 
-fn are_intact(file: SampleFile, first_page: Size, pages: [u8]) -> Bool {
-  entries = read_entries(file, first_page, pages.size)
-  checksums.judge(file.id, first_page, pages, entries) is not :damaged
-}
-
-// Returns what the disk has of the entries for `size` bytes from this page on.
-fn read_entries(file: SampleFile, first_page: Size, size: Size) -> List<u8> {
-  var entries = List.filled(checksums.entries_size(size), u8(0))
-  count = io.open(checksums_path(file.id)).read_at(first_page * entry_size, edit entries) catch e {
-    if e.reason is :missing { 0 } else { fail e.error() }
-  }
-
-  entries.truncate(count)
-  entries
-}
+pub fn gone() -> error.Error { error.unavailable("a channel's file is gone") }
 
 // This fails with 503 if the file has been removed, as it may be while a download is under way.
-fn read_unchecked(file: SampleFile, from: Size, upto: Size) -> List<u8> {
+pub fn read_unchecked(file: SampleFile, from: Size, upto: Size) -> List<u8> {
   require from < upto
   claim never uses files except [files.read]
   claim every contents: List<u8> {
@@ -182,7 +184,7 @@ fn read_unchecked(file: SampleFile, from: Size, upto: Size) -> List<u8> {
 
   var bytes = List.filled(upto - from, u8(0))
   count = io.open(path_of(file.id)).read_at(from, edit bytes) catch e {
-    if e.reason is :missing { fail error.unavailable("a channel's file is gone") }
+    if e.reason is :missing { fail gone() }
     fail e.error()
   }
 
