@@ -5,7 +5,7 @@
 // place.
 import xxh
 
-// A block of a wide piece takes only about a kilobyte from each channel, and whole pages are read.
+// A wide piece is read only a few pages at a time from each channel, so this has to be small.
 // The stored entries depend on this size.
 pub const page_size = 4_096
 

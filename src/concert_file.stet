@@ -18,6 +18,10 @@ pub table Container | media_type: Str {
   wav               | "audio/wav"
 }
 
+// One block of a wide file has so little of each channel that opening and checking their files
+// would take most of the time. So they're read for a stretch of at least this many frames.
+const min_frames_read = 4_096
+
 // A header, and then the interleaved samples. `sources` has each output's stored channel, and
 // `names` has what it's called, for saying which one is damaged.
 pub type ConcertFile {
@@ -144,13 +148,24 @@ pub fn ConcertFile.write(self, bytes: Span, edit to: BodyWriter) -> Sent {
   }
 
   upto = bytes.upto - start
-  for from in max(bytes.from - start, 0)..upto by block_size {
+  stretch_size = max(block_size, min_frames_read * @layout.frame_size())
+  for from in max(bytes.from - start, 0)..upto by stretch_size {
     invariant sent.bytes.size == start + min(from, upto) - bytes.from
     invariant every channels: List<List<u8>> {
       if @is_read_from(channels) { @has_at(channels, bytes.from, sent.bytes) }
     }
 
-    sent.add(edit to, @read_block(Span { from, upto: min(from + block_size, upto) }))
+    stretch = Span { from, upto: min(from + stretch_size, upto) }
+    excerpts = @read_excerpts(stretch)
+    for at in stretch.from..stretch.upto by block_size {
+      invariant sent.bytes.size == start + min(at, stretch.upto) - bytes.from
+      invariant every channels: List<List<u8>> {
+        if @is_read_from(channels) { @has_at(channels, bytes.from, sent.bytes) }
+      }
+
+      block = Span { from: at, upto: min(at + block_size, stretch.upto) }
+      sent.add(edit to, @assemble_block(block, stretch, excerpts))
+    }
   }
 
   sent
@@ -160,11 +175,22 @@ pub spec fn ConcertFile.has_at(self, channels: [List<u8>], from: Int, bytes: [u8
   every at, byte in bytes { byte == @byte_at(channels, from + at) }
 }
 
-// `bytes` counts from the first sample.
-fn ConcertFile.read_block(self, bytes: Span) -> List<u8> {
-  claim if succeeds { result.size == bytes.upto - bytes.from }
+// Assembles one block of a stretch, from the whole stretch's excerpts.
+fn ConcertFile.assemble_block(self, block: Span, stretch: Span, excerpts: [List<u8>]) -> List<u8> {
+  claim result.size == block.upto - block.from
   claim every channels: List<List<u8>> {
-    if succeeds and @is_read_from(channels) { @has_at(channels, @header.size + bytes.from, result) }
+    if @layout.are_cut_from(excerpts, channels, stretch) {
+      @has_at(channels, @header.size + block.from, result)
+    }
+  }
+
+  @layout.assemble(block, @layout.narrow(excerpts, stretch, block))
+}
+
+// What each output needs of its channel. `bytes` counts from the first sample.
+fn ConcertFile.read_excerpts(self, bytes: Span) -> List<List<u8>> {
+  claim every channels: List<List<u8>> {
+    if succeeds and @is_read_from(channels) { @layout.are_cut_from(result, channels, bytes) }
   }
 
   var excerpts = List<List<u8>>()
@@ -190,5 +216,5 @@ fn ConcertFile.read_block(self, bytes: Span) -> List<u8> {
     )
   }
 
-  @layout.assemble(bytes, excerpts)
+  excerpts
 }

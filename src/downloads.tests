@@ -148,3 +148,22 @@ test "a download breaks off, with no wrong byte, if a channel that it still need
     expect 0 < body.size < file.size and file.starts_with(body)
   })
 }
+
+// Each stretch that's read for this venue takes several blocks, and none of them begins on a frame.
+test "a channel comes back whole from a venue of many outputs" {
+  (output_count, samples) = (200, noise(1, 3 * 5_000))
+  var whole = List<u8>()
+  for sample in samples.chunks(3) {
+    whole.extend(concat([List.filled(3 * (output_count - 1), u8(0)), sample]))
+  }
+
+  with_server(() => {
+    ann = sign_up("ann")
+    piece = add_piece(ann, "s24le")
+    _ = upload(ann, piece, "solo", 0, 0, samples)
+    outputs = List.filled_by(output_count, n => if n == output_count - 1 { some(0) } else { none })
+    path = file_path(ann, piece, add_venue(ann, outputs))
+    expect has_body(ann.get(path), 200, whole)
+    expect has_body(get_range(ann, path, "598-"), 206, whole[598..])
+  })
+}

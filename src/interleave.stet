@@ -100,6 +100,18 @@ spec fn Layout.position_of(self, output: Int, sample: Int) -> Int {
   (((@tracks.get(output)?.offset else 0) + sample) * @tracks.size + output) * @width
 }
 
+// Cuts the excerpts for a span down to those for a span that's inside it.
+pub fn Layout.narrow(self, excerpts: [List<u8>], outer: Span, inner: Span) -> List<List<u8>> {
+  claim every channels: List<List<u8>> {
+    if @are_cut_from(excerpts, channels, outer) { @are_cut_from(result, channels, inner) }
+  }
+
+  List.filled_by(excerpts.size, output => {
+    (start, part) = (@needed(output, outer).from, @needed(output, inner))
+    copy excerpts[output][part.from - start..part.upto - start]
+  })
+}
+
 // Returns a span of the interleaved bytes, given the `needed` part of each channel. Each byte
 // depends only on its position, so spans that are assembled separately join up.
 pub fn Layout.assemble(self, bytes: Span, excerpts: [List<u8>]) -> List<u8> {

@@ -59,6 +59,7 @@ fn main() {
   http_config = http.Config {
     max_body: 65_536,
     // A download holds a block, the excerpts that it's made from, and the copy that's being sent.
+    // The widest pieces take twice this, which the library's share for long calls leaves room for.
     expected_memory_per_long_call: 3 * sample_files.block_size,
     calls_per_tenant: 300,  // enough to upload every channel of a piece at once
     logged_params: ["id"],  // The log shows each write's :id, so it mustn't be a secret.

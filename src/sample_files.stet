@@ -20,7 +20,7 @@ import ./state { database, Removals, State }
 
 pub const upload_time_limit = 8h
 
-// How much is read or assembled at a time, which bounds the memory that a download takes.
+// How much is assembled at a time, and the most that's read from one channel.
 pub const block_size = 1 << 20
 
 pub type Folders { samples: Path, checksums: Path }
