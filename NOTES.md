@@ -6,9 +6,6 @@
   So a published piece can be downloaded by anyone who can reach the server. They can also fill the
   disk: each account may keep 256 GiB, and its 300 uploads don't count until they've arrived. The
   alternative is to join by invitation.
-- **Should a download notice samples that were damaged on the disk?** It doesn't, and sends them with
-  200. A channel's `sha256` can only check the whole channel, so checking a range would take a
-  stored hash for each block.
 - **Should an upload that looks like a WAV, AIFF or FLAC file be refused?** Any bytes are taken as
   raw samples. So a WAV file's header is played as a click, and delays its channel, by 22 16-bit
   samples for the usual header. Refusing it would mean guessing from the first bytes.
@@ -25,6 +22,7 @@
 6. Nobody else can change my piece or my venue, or see my piece before I publish it.
 7. An upload that was acknowledged is never lost, and it's stored only once, however many venues
    play it.
+8. Every sample that I download is the one that was uploaded, or the download fails.
 
 ## Other rules
 - A change of direction is the angle on the sphere. It's rounded to a millionth of a degree, and so
@@ -45,7 +43,12 @@
 - A download that has begun goes on if its venue is changed or its piece is withdrawn. It breaks off
   if a channel that it still needs is replaced or deleted.
 - If a channel's file is missing from the disk, a download that needs it gets 503, and if the file
-  is too short, 500. One that has begun breaks off.
+  is too short, 500. One that has begun breaks off. What's left of the 4 KiB page that was cut can't
+  be checked, so it isn't sent, and nor is any of a short file that has no checksums yet.
+- A range works if each sample that it needs is over 2 MiB from any damage in its own channel. The
+  exception is damage from before the channel had checksums, which could be anywhere in it. All of
+  that channel fails, until it's uploaded again or its file is restored.
+- On a full disk, checksums that were made for an older channel are kept only until the next restart.
 - A request for several ranges at once gets the whole file.
 - A WAV file names no speaker positions, so that players keep the venue's output order.
 - Closing an account deletes its pieces, even published ones, and its venues. The largest account's
