@@ -4,8 +4,8 @@ import multipart
 import sha256
 import tasks
 import server/scenarios {
-  count_files_containing, day, kill, main_host, move_clock, power_loss, set_disk_fault, start, wait,
-  write,
+  TestClient, close, count_files_containing, day, kill, main_host, move_clock, power_loss,
+  set_disk_fault, start, wait, write, write_bytes,
 }
 import ./helpers {
   add_piece, has_files_for, noise, request_head, sign_up, upload, venue_json, with_server,
@@ -113,6 +113,66 @@ test "however a file is sent, the channel becomes exactly that file or stays as 
         :first_part | :last_part => 400
         :gzipped | :in_a_form => 415
       }
+    }
+  })
+}
+
+// A mono WAV file of these samples, with the usual header of 44 bytes.
+fn wav_file(bits: u16, samples: [u8]) -> List<u8> {
+  var file = List<u8>()
+  file.extend(concat(["RIFF", u32(36 + samples.size).le_bytes(), "WAVEfmt "]))
+  for field in [16, 0x1_0001, 48_000, 6_000 * u32(bits)] { file.put_le32(field) }
+  for field in [bits / 8, bits] { file.put_le16(field) }
+  concat([file, "data", u32(samples.size).le_bytes(), samples])
+}
+
+// Uploads the chunks as channel x, with a pause after each, and returns all that the server sent.
+fn upload_in_chunks(composer: TestClient, piece: Str, chunks: [List<u8>]) -> Text {
+  path = "/pieces/{piece}/channels/x?azimuth=0&offset=0"
+  head = request_head(composer, "PUT", path, chunks.sum(chunk => chunk.size))
+  var received = write_bytes("paced", head, 50ms).bytes()
+  for chunk in chunks {
+    if received.is_empty() { received = write_bytes("paced", chunk, 200ms).bytes() }
+  }
+
+  close("paced")
+  received.utf8_lossy()
+}
+
+test "a WAV file is refused, however it arrives and whether or not it could be whole samples" {
+  with_server(() => {
+    ann = sign_up("ann")
+    (piece, file) = (add_piece(ann), wav_file(16, "L1L2L3L4"))
+    _ = upload(ann, piece, "x", 0, 0, "abcd")
+    refusal = upload(ann, piece, "x", 0, 0, file)
+    expect refusal.status() == 415 and refusal.text_at("error") == "not_raw"
+    expect refusal.text_at("message").contains("without a header")
+
+    chunks = List.filled_by(13, i => copy file[i..if i < 12 { i + 1 } else { file.size }])
+    paced = upload_in_chunks(ann, piece, chunks)
+    expect paced.starts_with("HTTP/1.1 415") and paced.contains("not_raw")
+    expect ann.get("/pieces/{piece}/channels/x").body == "abcd"
+
+    of_24_bits = wav_file(24, "twelve bytes")
+    expect of_24_bits.size == 56
+    expect upload(ann, add_piece(ann, "s24le"), "x", 0, 0, of_24_bits).status() == 415
+    wait(10s)
+    expect has_files_for(1)
+  })
+}
+
+test "other audio files' headers are refused too, and near misses are stored" {
+  with_server(() => {
+    ann = sign_up("ann")
+    piece = add_piece(ann)
+    for body in ["FORM0000AIFC", "RF640000WAVE", "fLaC", "caff00"] {
+      refusal = upload(ann, piece, "x", 0, 0, body)
+      expect refusal.status() == 415 and refusal.text_at("error") == "not_raw"
+    }
+
+    for (body, sample_count) in [("RIFF", 2), ("RIFFabcdefgh", 6), ("00RIFF0000WAVE", 7)] {
+      expect upload(ann, piece, body, 0, 0, body).int_at("samples") == sample_count
+      expect ann.get("/pieces/{piece}/channels/{body}").body == body
     }
   })
 }
