@@ -1,6 +1,7 @@
 import codec
 import gzip
 import multipart
+import random
 import sha256
 import tasks
 import server/scenarios {
@@ -174,6 +175,50 @@ test "other audio files' headers are refused too, and near misses are stored" {
       expect upload(ann, piece, body, 0, 0, body).int_at("samples") == sample_count
       expect ann.get("/pieces/{piece}/channels/{body}").body == body
     }
+  })
+}
+
+const first_marks = ["RIFF", "RF64", "BW64", "FORM", "fLaC", "caff", "RIFX", "riff", "FLAC", "OggS"]
+const second_marks = ["WAVE", "AIFF", "AIFC", "wave", "AVI "]
+
+// The headers that README.md lists, by what they have at byte 0 and at byte 8.
+const headers = [
+  ("RIFF", "WAVE"),
+  ("RF64", "WAVE"),
+  ("BW64", "WAVE"),
+  ("FORM", "AIFF"),
+  ("FORM", "AIFC"),
+  ("fLaC", ""),
+  ("caff", ""),
+]
+
+test "however a body is split, it's refused if it begins as an audio file, and else is stored" (
+  seed: u64,
+) {
+  set_time_limit(120s)
+  var rng = random.new(seed)
+  with_server(() => {
+    ann = sign_up("ann")
+    piece = add_piece(ann)
+    var kept = copy "abcd".bytes
+    _ = upload(ann, piece, "x", 0, 0, kept)
+    for first in first_marks {
+      second = second_marks[rng.below(second_marks.size)]
+      long = concat([first, noise(seed, 4), second, noise(seed, 8)])
+      body = long[..if rng.below(2) == 0 { long.size } else { 2 + rng.below(12) }]
+      has_header = headers.any(((at_0, at_8)) => {
+        body.starts_with(at_0) and body[min(8, body.size)..].starts_with(at_8)
+      })
+
+      reply = upload_in_chunks(ann, piece, body.chunks(1 + rng.below(13)).map(chunk => copy chunk))
+      status = if has_header { 415 } else if body.size % 2 == 1 { 400 } else { 200 }
+      expect reply.starts_with("HTTP/1.1 {status}")
+      if status == 200 { kept = copy body }
+      expect ann.get("/pieces/{piece}/channels/x").bytes() == kept
+    }
+
+    wait(10s)
+    expect has_files_for(1)
   })
 }
 
