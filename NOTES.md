@@ -6,9 +6,6 @@
   So a published piece can be downloaded by anyone who can reach the server. They can also fill the
   disk: each account may keep 256 GiB, and its 300 uploads don't count until they've arrived. The
   alternative is to join by invitation.
-- **Should an upload that looks like a WAV, AIFF or FLAC file be refused?** Any bytes are taken as
-  raw samples. So a WAV file's header is played as a click, and delays its channel, by 22 16-bit
-  samples for the usual header. Refusing it would mean guessing from the first bytes.
 - **Should an upload have to give its elevation?** It's 0 if it's left out, and so also if it's
   misspelled, as in `elev=45`. Only the reply shows that.
 
@@ -23,6 +20,7 @@
 7. An upload that was acknowledged is never lost, and it's stored only once, however many venues
    play it.
 8. Every sample that I download is the one that was uploaded, or the download fails.
+9. A refused upload leaves my piece as it was, and no file behind.
 
 ## Other rules
 - A change of direction is the angle on the sphere. It's rounded to a millionth of a degree, and so
@@ -38,6 +36,8 @@
 - An upload has to be one or more whole samples, and has to give its azimuth and offset.
 - An upload can't be resumed or sent in parts: one with a `Content-Range` gets 400. One that has a
   `Content-Encoding` such as gzip, or is a multipart form, gets 415.
+- A body that begins as an audio file is refused as soon as that shows, before the check for whole
+  samples. Channels that were stored with a header before that rule stay as they are.
 - A piece with no channels can't be published or arranged. A composer can arrange their own draft.
 - Every member sees every venue. Someone else's draft gets 404, as if it didn't exist.
 - A download that has begun goes on if its venue is changed or its piece is withdrawn. It breaks off

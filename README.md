@@ -52,6 +52,13 @@ All but `/join`, `/login` and `/healthz` need the token that joining or logging 
 Azimuth is in degrees counterclockwise from the front, so 90 is left. Elevation is in degrees up, and
 is 0 if it's left out. An offset counts samples. A WAV file of over 4 GiB is RF64.
 
+An upload gets 415 `not_raw` if it begins as an audio file does. Counting from 0, that means that
+- bytes 0–3 are `RIFF`, `RF64` or `BW64`, and bytes 8–11 are `WAVE`; or
+- bytes 0–3 are `FORM`, and bytes 8–11 are `AIFF` or `AIFC`; or
+- bytes 0–3 are `fLaC` or `caff`.
+
+Other headers aren't noticed, and true samples that happen to begin so are refused.
+
 A piece has up to 256 channels of up to 4 GiB, with offsets of up to 10^11, and a venue has up to
 1,024 outputs. A member may keep 1,000 pieces, 200 venues and 256 GiB of samples.
 

@@ -16,6 +16,7 @@ import ./body { Sent }
 import ./checksum_files
 import ./checksums { page_size, Summer }
 import ./piece { SampleFile }
+import ./samples { has_file_header, header_mark_size }
 import ./state { database, Removals, State }
 
 pub const upload_time_limit = 8h
@@ -50,7 +51,7 @@ fn remove(job: jobs.Job<Text>) {
   io.remove(checksums_path(job.value)) catch e { fail e.error() }
 }
 
-// Any bytes would pass for samples, so only the headers can show that a body is something else.
+// Nearly any bytes would pass for samples, so these are only given away by the request's headers.
 fn check_body_is_bare_file(request: http.Request) {
   if request.header("content-range") is not none {
     fail error.bad_request("a channel has to be sent whole", code: "partial_upload")
@@ -98,10 +99,19 @@ fn save_body(id: Str, request: http.Request, edit out: http.Stream) -> SampleFil
 
   claim before io.File.add(_, _) { io.File.sync never called }
 
-  var hash = sha256.Sha256.new(), summer = Summer(id)
+  var hash = sha256.Sha256.new(), summer = Summer(id), start = List<u8>()
   {
     (file, sums) = (io.open_to_write(path_of(id)), io.open_to_write(checksums_path(id)))
     out.each_chunk(request, chunk => {
+      start.extend(chunk.first_items(header_mark_size - start.size))
+      if has_file_header(start) {
+        fail error.new(
+          415,
+          "this is an audio file, so send its samples without a header",
+          code: "not_raw",
+        )
+      }
+
       hash.add(chunk)
       file.add(chunk)
       sums.add(summer.add(chunk))

@@ -19,3 +19,15 @@ pub type Offset = Int where 0 <= it <= 100_000_000_000
 
 // This is over eight hours of 24-bit samples at 48 kHz.
 pub const max_channel_bytes = 4 << 30
+
+// How much of a file `has_file_header` looks at.
+pub const header_mark_size = 12
+
+// Whether these bytes begin as a WAV, AIFF, FLAC or CAF file does.
+pub fn has_file_header(start: [u8]) -> Bool {
+  (first, second) = (start.first_items(4), start.slice(8, 12) else [])
+  ((first == "RIFF" or first == "RF64" or first == "BW64") and second == "WAVE")
+    or (first == "FORM" and (second == "AIFF" or second == "AIFC"))
+    or first == "fLaC"
+    or first == "caff"
+}
