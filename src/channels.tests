@@ -62,6 +62,19 @@ test "an upload needs its composer, whole samples, a direction and an offset" {
   })
 }
 
+test "a misspelled elevation is refused, and one that's left out is 0" {
+  with_server(() => {
+    ann = sign_up("ann")
+    piece = add_piece(ann)
+    path = "/pieces/{piece}/channels/x?azimuth=0&offset=0"
+    refusal = ann.call_with_bytes("PUT", "{path}&elevaton=40", "ab")
+    expect refusal.status() == 400 and refusal.text_at("message").contains("elevaton")
+    expect ann.get("/pieces/{piece}").int_at("channels.size") == 0
+    stored = ann.call_with_bytes("PUT", path, "ab")
+    expect stored.status() == 201 and stored.int_at("elevation") == 0
+  })
+}
+
 // This is what `curl -C 4 -T` sends.
 test "resuming an upload doesn't replace the channel with its own end" {
   with_server(() => {
