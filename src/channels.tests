@@ -75,6 +75,32 @@ test "a misspelled elevation is refused, and one that's left out is 0" {
   })
 }
 
+test "an upload is stored with every parameter that it gives, or is told which one is unknown" (
+  drawn: Text,
+) {
+  set_time_limit(120s)
+  known = ["azimuth", "elevation", "offset"]
+  with_server(() => {
+    ann = sign_up("ann")
+    path = "/pieces/{add_piece(ann)}/channels/x"
+    for name in [drawn.first_bytes(40), "Azimuth", "elevation ", "offset[]", "name", "id"] {
+      if name.is_empty() or known.has(name) { continue }
+
+      // It's added to the three, or takes the place of one, which mustn't hide it.
+      for place in 0..=3 {
+        var parameters = known.map(each => "{each}=1") + [""]
+        parameters[place] = name.percent_encode() + if place == 1 { "" } else { "=1" }
+        refusal = ann.call_with_bytes("PUT", "{path}?{parameters.join("&")}", "ab")
+        expect refusal.status() == 400 and refusal.text_at("field") == name
+      }
+    }
+
+    expect ann.get(path).status() == 404
+    stored = ann.call_with_bytes("PUT", "{path}?offset=3&&%65levation=2&azimuth=1&", "ab")
+    expect known.map(name => stored.int_at(name)) == [1, 2, 3]
+  })
+}
+
 // This is what `curl -C 4 -T` sends.
 test "resuming an upload doesn't replace the channel with its own end" {
   with_server(() => {
