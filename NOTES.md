@@ -6,8 +6,6 @@
   So a published piece can be downloaded by anyone who can reach the server. They can also fill the
   disk: each account may keep 256 GiB, and its 300 uploads don't count until they've arrived. The
   alternative is to join by invitation.
-- **Should an upload have to give its elevation?** It's 0 if it's left out, and so also if it's
-  misspelled, as in `elev=45`. Only the reply shows that.
 
 ## Rules that must always hold
 1. My samples reach the loudspeaker exactly as I uploaded them, and everything else is silence.
@@ -33,7 +31,8 @@
 - Where its speakers stand never makes a venue unsuitable. Only having too few does.
 - The last edit wins. A `PUT` ignores `If-Match` and `If-None-Match`.
 - The file starts at offset 0, so silence before the earliest channel is kept.
-- An upload has to be one or more whole samples, and has to give its azimuth and offset.
+- An upload has to be one or more whole samples, and has to give its azimuth and offset. Any
+  parameter but those and the elevation gets 400, which names the first such one.
 - An upload can't be resumed or sent in parts: one with a `Content-Range` gets 400. One that has a
   `Content-Encoding` such as gzip, or is a multipart form, gets 415.
 - A body that begins as an audio file is refused as soon as that shows, before the check for whole

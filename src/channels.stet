@@ -1,5 +1,6 @@
 // The routes for a piece's channels, each of which is one file of raw samples.
 import error
+import url
 import server/http { Request, SignedIn }
 import server/private_rows { Private }
 import server/rules
@@ -24,8 +25,19 @@ pub fn add_routes(edit router: http.Router<Text>) {
   router.with(uploads, group => group.write_stream("PUT /pieces/:id/channels/:name", store_channel))
 }
 
-// The offset has no default, so that misspelling it can't silently move a channel in time.
 data Placement is http.Query { azimuth: Azimuth, elevation: Elevation = 0.0, offset: Offset }
+
+// The library skips a name that it doesn't know, which would leave a misspelled elevation at 0.
+fn read_placement(request: Request, query: http.Later<Placement>) -> Placement {
+  for parameter in url.parse_query(request.target().cut('?').1 else "") {
+    if parameter.name is not "azimuth" | "elevation" | "offset" {
+      refusal = error.bad_request("an upload takes only azimuth, elevation and offset")
+      fail error.with_field(refusal, parameter.name)
+    }
+  }
+
+  query.read()
+}
 
 fn store_channel(
   caller: SignedIn<Text>,
@@ -33,20 +45,21 @@ fn store_channel(
   request: Request,
   id: Str,
   name: ChannelName,
-  placement: Placement,
+  query: http.Later<Placement>,
 ) {
   // A channel only joins a piece once its file is saved, and with the placement that was sent.
   claim before Piece.put_channel(_, stored_name, stored) {
     stored_name == name
-      and stored.offset == placement.offset
-      and identical(stored.direction, Direction {
-        azimuth: placement.azimuth,
-        elevation: placement.elevation,
+      and (any http.Later<Placement>.read(_) returned sent {
+        stored.offset == sent.offset and identical(stored.direction, Direction {
+          azimuth: sent.azimuth,
+          elevation: sent.elevation,
+        })
       })
       and any sample_files.save_body returned saved { saved == stored.file }
   }
 
-  Placement { azimuth, elevation, offset } = placement
+  Placement { azimuth, elevation, offset } = read_placement(request, query)
 
   // Refuse before the body is read, and check again once it has all come.
   database.change(
