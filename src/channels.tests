@@ -101,6 +101,21 @@ test "an upload is stored with every parameter that it gives, or is told which o
   })
 }
 
+test "a channel's name may have 100 characters, and a longer one is told the limit" {
+  character = each("a", "🎻")
+  with_server(() => {
+    ann = sign_up("ann")
+    piece = add_piece(ann)
+    expect upload(ann, piece, character.repeat(100).percent_encode(), 0, 0, "ab").status() == 201
+    for length in [101, 300] {
+      refusal = upload(ann, piece, character.repeat(length).percent_encode(), 0, 0, "ab")
+      expect refusal.status() == 400 and refusal.text_at("message").contains("100 characters")
+    }
+
+    expect ann.get("/pieces/{piece}").int_at("channels.size") == 1
+  })
+}
+
 // This is what `curl -C 4 -T` sends.
 test "resuming an upload doesn't replace the channel with its own end" {
   with_server(() => {
@@ -396,7 +411,7 @@ test "an upload is refused, and leaves no file, if it's overtaken while it arriv
           }
           :pass_deadline => {
             move_clock(10h)
-            500  // The request has already saved something, so it can't get 503.
+            503
           }
         }
       },
@@ -424,6 +439,28 @@ test "an upload may take nearly 8 hours, and its file outlasts the deadline for 
     expect write("slow", "ab", 5s)[0].status() == 201
     wait(day)
     expect ann.get(path).body == "ab".repeat(sample_count)
+  })
+}
+
+test "an upload that's still arriving after 8 hours gets 503, and leaves nothing" {
+  set_time_limit(120s)
+  with_server(() => {
+    ann = sign_up("ann")
+    piece = add_piece(ann)
+    path = "/pieces/{piece}/channels/left?azimuth=0&offset=0"
+    var replies = write("slow", request_head(ann, "PUT", path, 2_000), 1s)
+    while replies[0].end is :gave_up { replies = write("slow", "ab", 55s) }
+    expect replies[0].status() == 503
+    wait(10s)
+    expect ann.get("/pieces/{piece}").int_at("channels.size") == 0 and has_files_for(0)
+  })
+}
+
+test "an upload that falls silent gets 408" {
+  with_server(() => {
+    ann = sign_up("ann")
+    path = "/pieces/{add_piece(ann)}/channels/left?azimuth=0&offset=0"
+    expect write("slow", request_head(ann, "PUT", path, 4) + "ab", 2m)[0].status() == 408
   })
 }
 

@@ -36,7 +36,7 @@ test "a title has up to 200 characters, and a channel's name up to 100" {
     }
 
     (id, letter) = (add_piece(ann), "ö".percent_encode())
-    expect upload(ann, id, letter.repeat(101), 0, 0, "ab").status() == 404
+    expect upload(ann, id, letter.repeat(101), 0, 0, "ab").status() == 400
     expect upload(ann, id, "a\r\nb: c".percent_encode(), 0, 0, "ab").status() == 400
     for name in [letter.repeat(100), `a "b"; c`.percent_encode()] {
       expect upload(ann, id, name, 0, 0, "ab").status() == 201
