@@ -52,8 +52,10 @@
 - A WAV file names no speaker positions, so that players keep the venue's output order.
 - Closing an account deletes its pieces, even published ones, and its venues. The largest account's
   pieces take seconds to go, and their files take minutes.
-- A title has up to 200 characters, and the name of a channel, a speaker or a venue up to 100.
-- A member may have 300 requests open at once, and an upload may take 8 hours.
+- A title has up to 200 characters, and the name of a channel, a speaker or a venue up to 100. A
+  longer one gets 400.
+- A member may have 300 requests open at once, and an upload may take 8 hours. One that takes longer
+  gets 503.
 - A deleted or replaced channel's file leaves the disk within moments. One whose upload was cut off by
   a crash may stay for 9 hours.
 - An upload that would pass the member's quota is refused with 409, once all of it has arrived.

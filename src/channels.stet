@@ -44,7 +44,7 @@ fn store_channel(
   edit out: http.Stream,
   request: Request,
   id: Str,
-  name: ChannelName,
+  name: Str,
   query: http.Later<Placement>,
 ) {
   // A channel only joins a piece once its file is saved, and with the placement that was sent.
@@ -59,6 +59,12 @@ fn store_channel(
       and any sample_files.save_body returned saved { saved == stored.file }
   }
 
+  // As the parameter's type, this would give 404.
+  error.check(
+    ChannelName.of(name) is not none,
+    "a channel's name has at most 100 characters",
+    code: "bad_name",
+  )
   Placement { azimuth, elevation, offset } = read_placement(request, query)
 
   // Refuse before the body is read, and check again once it has all come.

@@ -365,6 +365,7 @@ test "an upload whose file can't be finished leaves nothing behind, even without
     wait(day)
     is_saved = ann.get("/pieces/{piece}").int_at("channels.size") == 1
     if reply.end is :status(201) { expect is_saved }
+    if reply.end is :status(503) { expect not is_saved }
     expect count_files_containing("unfinished") == if is_saved { 1 } else { 0 }
     expect has_files_for(if is_saved { 1 } else { 0 })
   })
@@ -450,7 +451,7 @@ test "an upload that's still arriving after 8 hours gets 503, and leaves nothing
     path = "/pieces/{piece}/channels/left?azimuth=0&offset=0"
     var replies = write("slow", request_head(ann, "PUT", path, 2_000), 1s)
     while replies[0].end is :gave_up { replies = write("slow", "ab", 55s) }
-    expect replies[0].status() == 503
+    expect replies[0].status() == 503 and replies[0].contains("the upload took too long")
     wait(10s)
     expect ann.get("/pieces/{piece}").int_at("channels.size") == 0 and has_files_for(0)
   })

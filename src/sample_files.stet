@@ -9,6 +9,7 @@ import io
 import json
 import settings
 import sha256
+import tasks
 import server/http
 import server/jobs { Queue }
 import server/rules
@@ -17,7 +18,7 @@ import ./checksum_files
 import ./checksums { page_size, Summer }
 import ./piece { SampleFile }
 import ./samples { has_file_header, header_mark_size }
-import ./state { database, Removals, State }
+import ./state { database, Removals, State, too_late }
 
 pub const upload_time_limit = 8h
 
@@ -79,12 +80,20 @@ pub fn receive(
   })
 
   keep(save_body(id, request, edit out)) catch e {
+    // Passing a deadline shows as some other failure, such as that the file is gone.
+    is_late = tasks.cancel_reason() is :timed_out or not database.state().uploads.has(id)
+
     // If this fails too, the upload is abandoned at its deadline.
     as_cleanup(() => {
       database.change(rules.no_caller(), (state, tx) => state.abandon_upload(edit tx, id))
     }) catch _ {}
 
-    fail e
+    // The library would make a 503 a 500 or a 504, since the request has listed the upload in the
+    // store. But the piece is as it was, so the client may send it again.
+    refusal = if is_late { too_late() } else { e }
+    if refusal.status != 503 or not e.had_no_effect() { fail e }
+    Log.line("an upload got 503: {refusal}")
+    http.coded_errors(request, refusal).with_failure(refusal)
   }
 }
 

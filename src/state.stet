@@ -80,9 +80,16 @@ pub fn State.remove_more_of_member(edit self, tx: Tx) -> Bool {
   false
 }
 
+pub fn too_late() -> error.Error {
+  error.with_client_message(
+    error.unavailable("an upload passed its deadline"),
+    "the upload took too long",
+  )
+}
+
 // An upload that has been abandoned can't be finished, since its file may be gone.
 pub fn State.finish_upload(edit self, file_id: Str) {
-  if not @uploads.has(file_id) { fail error.unavailable("the upload took too long") }
+  if not @uploads.has(file_id) { fail too_late() }
   @uploads.remove(file_id)
 }
 
