@@ -1,11 +1,7 @@
 # Notes
 
 ## Open questions about the spec
-- **Who may join?** The spec names composers and technicians, but not how they're admitted. Anyone
-  who can reach the server may sign up, and any member may both upload pieces and register venues.
-  So a published piece can be downloaded by anyone who can reach the server. They can also fill the
-  disk: each account may keep 256 GiB, and its 300 uploads don't count until they've arrived. The
-  alternative is to join by invitation.
+There are none.
 
 ## Rules that must always hold
 1. My samples reach the loudspeaker exactly as I uploaded them, and everything else is silence.
@@ -19,8 +15,15 @@
    play it.
 8. Every sample that I download is the one that was uploaded, or the download fails.
 9. A refused upload leaves my piece as it was, and no file behind.
+10. With a join code set, nobody becomes a member without it.
 
 ## Other rules
+- With `JOIN_CODE` set, a request to join whose `code` isn't exactly that gets 403 `wrong_join_code`,
+  whatever else is wrong with it. The code appears in no reply or log. An empty setting stops the
+  server from starting, and without the setting anyone may join. Logging in never needs the code.
+- An address may try to join 600 times at once, and 600 more each hour, counting wrong codes. Past
+  that it gets 429, even with the right code.
+- Any member may both upload pieces and register venues.
 - A change of direction is the angle on the sphere. It's rounded to a millionth of a degree, and so
   are the two directions before it's measured. Distance isn't used.
 - Where swapping two channels' speakers would leave the total the same, the larger of their two
@@ -59,6 +62,7 @@
 - A deleted or replaced channel's file leaves the disk within moments. One whose upload was cut off by
   a crash may stay for 9 hours.
 - An upload that would pass the member's quota is refused with 409, once all of it has arrived.
+  Members are trusted, so it doesn't count until then.
 - On a full disk an upload gets 507, but a composer can still withdraw a piece and delete channels,
   as far as the store's small reserve allows.
 - A single channel is always sent whole, since it could be replaced between two ranges.
