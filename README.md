@@ -11,7 +11,8 @@ interleaved file, raw or WAV. Any byte range is assembled on request, and no com
     tmp/main
 
 It listens on `HOST` (127.0.0.1) and `PORT` (8080), and keeps its data in the folder `DATA` (data).
-The samples are plain files in DATA/channels, so back those up along with the store.
+The samples are plain files in DATA/channels, so back those up along with the store. If `JOIN_CODE`
+is set, only people who know it can join. Without it, anyone who can reach the server can.
 
 In another shell, this puts two channels of two samples each on a venue's three outputs:
 
@@ -38,7 +39,7 @@ All but `/join`, `/login` and `/healthz` need the token that joining or logging 
 
 | Route | What it does |
 |-|-|
-| `POST /join`, `POST /login` | Takes `name` and `password`. `POST /logout` ends the session, and `DELETE /me` the account |
+| `POST /join`, `POST /login` | Takes `name` and `password`, and to join, `code` if the server has a `JOIN_CODE`. `POST /logout` ends the session, and `DELETE /me` the account |
 | `POST /pieces` | Starts a draft: `title`, `sample_rate`, and `sample_format` (`s16le`, `s24le`, `s32le` or `f32le`) |
 | `PUT /pieces/:id/channels/:name?azimuth=&elevation=&offset=` | Adds or replaces a draft's channel. The body is all of its samples, with no file header. `GET` returns them, and `DELETE` removes it |
 | `POST /pieces/:id/publish`, `…/withdraw` | Shows the piece to every member and fixes it, or makes it a draft again |

@@ -4,6 +4,7 @@
 import cores
 import settings
 import system
+import server/account
 import server/auth
 import server/config
 import server/http
@@ -16,6 +17,7 @@ import ./accounts
 import ./channels
 import ./checksum_files { Rebuilder }
 import ./concerts
+import ./join_code { JoinCode }
 import ./pieces
 import ./privacy
 import ./sample_files
@@ -35,6 +37,10 @@ claim never uses private_rows.Private.read_for_index except [state.PieceIndexes.
 // No route reads a channel's samples except through the check for damage.
 claim never uses sample_files.read_unchecked except [sample_files.read, checksum_files.read_through]
 
+// Nobody becomes a member except by the route that checks the join code.
+claim never uses account.sign_up_with_rules except [accounts.join]
+claim never uses members.add_account
+
 fn add_routes(edit router: http.Router<Text>) {
   accounts.add_routes(edit router)
   pieces.add_routes(edit router)
@@ -50,11 +56,13 @@ fn sign_in(request: http.SignInRequest) -> auth.SignIn<Text> {
   members.identify_caller(request, database.members())
 }
 
-// HOSTS lists the names that the server answers to, and DATA is the folder for its data.
+// HOSTS lists the names that the server answers to, and DATA is the folder for its data. If
+// JOIN_CODE is set, new members have to give it.
 fn main() {
   system.private_file_modes()  // so that this machine's other users can't read what it saves
   host = settings.host("HOST") else "127.0.0.1"
   port = settings.port("PORT") else 8080
+  join_code = JoinCode.from_settings()
 
   http_config = http.Config {
     max_body: 65_536,
@@ -68,7 +76,9 @@ fn main() {
   // Check the settings first, since opening the data may upgrade it, and that can't be undone.
   http_config.validate(host)
   with saved_state.Store = database.open() {
-    with settings.Given = settings.give(sample_files.open_folders()), Rebuilder = mailbox.new() {
+    with settings.Given = settings.give(sample_files.open_folders()),
+        settings.Given = settings.give(join_code),
+        Rebuilder = mailbox.new() {
       // Up to four cores serve requests. They share what's provided above, and each has its own
       // copy of anything that's created inside this call.
       cores.each(config.core_count(port), _ => {
