@@ -11,8 +11,9 @@ interleaved file, raw or WAV. Any byte range is assembled on request, and no com
     tmp/main
 
 It listens on `HOST` (127.0.0.1) and `PORT` (8080), and keeps its data in the folder `DATA` (data).
-The samples are plain files in DATA/channels, so back those up along with the store. If `JOIN_CODE`
-is set, only people who know it can join. Without it, anyone who can reach the server can.
+The samples are plain files in DATA/channels, and their checksums are in DATA/checksums, so back
+those up along with the store. If `JOIN_CODE` is set, only people who know it can join. Without it,
+anyone who can reach the server can.
 
 In another shell, this puts two channels of two samples each on a venue's three outputs:
 
@@ -63,6 +64,31 @@ Other headers aren't noticed, and true samples that happen to begin so are refus
 A piece has up to 256 channels of up to 4 GiB, with offsets of up to 10^11, and a venue has up to
 1,024 outputs. A member may keep 1,000 pieces, 200 venues and 256 GiB of samples.
 
+## Damaged channels
+A download checks each 4 KiB page of a channel against a 64-bit checksum (XXH64) before it sends any
+of it. If one has changed on the disk, the download gets 500 `damaged_channel`, with the name in
+`channel`, or breaks off if it has begun. The log names the file. Upload the channel again, or restore
+the file, and the same addresses work as before. This guards against accidents, and not against
+someone who can rewrite the checksums too.
+
+A channel that has no checksums, because it's older than they are or they've been lost, is read
+through once by the first download that needs it, and compared with the `sha256` of its upload. That
+download waits, even if it's a small range. So after upgrading, download each piece once before its
+concert.
+
+**What checking costs.** The checksums take 0.4% more disk. A range reads up to 8 KiB more of each
+channel that it plays. These times are from one machine of 4 cores, with the files in its cache, and
+vary by a third between runs.
+
+| | Before there were checks | Now |
+|-|-|-|
+| A range of 1,000 bytes | 1 to 6 ms | 1 to 6 ms |
+| 20 s of 256 channels (24 bits, 48 kHz), on 256 outputs | 1.7 s | 1.9 s |
+| The same on 1,024 outputs | 4.8 s | 2.8 s |
+| Downloading a channel of 4 GiB | 1.6 s | 2.3 s |
+| Uploading it | 6.5 s | 6.8 s |
+| Reading it through, if it has no checksums | | 4 s, once |
+
 ## How sure it is
 The proofs are about calls that return. They trust the library's sign-in, store, files and HTTP.
 
@@ -81,7 +107,8 @@ The proofs are about calls that return. They trust the library's sign-in, store,
   single channel's download, if it completes, is that channel's file from start to end.
 - **Reading the disk.** A read gives bytes that the channel's file really has, or fails, so a file
   that has been cut short is never padded. The proofs about the file and its ranges suppose that
-  each stored file still holds the whole samples that were uploaded.
+  each stored file still holds the whole samples that were uploaded. A range doesn't ask for a
+  sample that it has no part of.
 - **Uploads.** The upload route adds a channel only after its file is synced, only if it's whole
   samples, and with the direction and offset that were sent. Adding or removing one leaves the
   others alone.
@@ -89,6 +116,8 @@ The proofs are about calls that return. They trust the library's sign-in, store,
   published. Handlers see inside a piece only by the lookups in src/access.stet. Those give the piece
   as it's stored, always to its composer, and to others exactly when it's published. Others get the
   same answer whether or not a draft exists.
+- **Joining.** Only `POST /join` signs anyone up, and only after the check of the join code. If
+  there is a code, that check passes only if the request has exactly that.
 - **Long changes.** No change to the store touches more than one piece, even when an account is
   closed.
 
@@ -96,6 +125,8 @@ The proofs are about calls that return. They trust the library's sign-in, store,
 - Every channel has a speaker of its own, and no other choice of the venue's speakers has a lower
   total change. The proof carries that from the check to the arrangement and its file. That the
   search always passes the check is only tested. If it didn't, the request would get 500.
+- A read of a channel returns only bytes from pages that were judged to match their checksums, even
+  if those had to be made first. Making and comparing the checksums is only tested.
 
 **Checked at every change to the store**
 - A member's quotas of pieces, venues and samples.
@@ -112,10 +143,10 @@ The proofs are about calls that return. They trust the library's sign-in, store,
 - That no whole reply, list or page of a list gives away a draft or a withdrawn piece.
 - That each upload has a file of its own with the bytes that were sent, and that acknowledged
   uploads survive crashes and disk faults, are stored once, and go when deleted, even on a full disk.
-- That an upload is refused if its headers say that it's part of a file, compressed or a form.
+- That an upload is refused if its headers say that it's part of a file, compressed or a form, if it
+  begins as an audio file, has an unknown parameter or is too late, and that it then leaves no file.
+- That damage is found and named, in new channels and older ones, and spares the ranges away from it.
+  test/checking.py tests that a range reads little, and an older channel is read through only once.
+- Reading `JOIN_CODE`, the limit on guesses, and that the code is in no reply or log.
 - That all of a closed account goes. slow/close_account.py, which is run by hand, closes the largest
   one while another member works.
-
-**Not checked**
-- A channel's file whose bytes are changed on the disk is served as it now is. A download doesn't
-  compare it with the channel's `sha256`.
