@@ -107,8 +107,8 @@ The proofs are about calls that return. They trust the library's sign-in, store,
   single channel's download, if it completes, is that channel's file from start to end.
 - **Reading the disk.** A read gives bytes that the channel's file really has, or fails, so a file
   that has been cut short is never padded. The proofs about the file and its ranges suppose that
-  each stored file still holds the whole samples that were uploaded. A range doesn't ask for a
-  sample that it has no part of.
+  each stored file still holds the whole samples that were uploaded. What a range is said to need of
+  a channel has no sample that the range misses.
 - **Uploads.** The upload route adds a channel only after its file is synced, only if it's whole
   samples, and with the direction and offset that were sent. Adding or removing one leaves the
   others alone.
@@ -116,8 +116,9 @@ The proofs are about calls that return. They trust the library's sign-in, store,
   published. Handlers see inside a piece only by the lookups in src/access.stet. Those give the piece
   as it's stored, always to its composer, and to others exactly when it's published. Others get the
   same answer whether or not a draft exists.
-- **Joining.** Only `POST /join` signs anyone up, and only after the check of the join code. If
-  there is a code, that check passes only if the request has exactly that.
+- **Joining.** `POST /join` signs someone up only after the check of the join code, and no other
+  route signs anyone up with a password. If there is a code, that check passes only if the request
+  has exactly that. That it then does pass is only tested.
 - **Long changes.** No change to the store touches more than one piece, even when an account is
   closed.
 
