@@ -6,8 +6,9 @@ There are none.
 ## Rules that must always hold
 1. My samples reach the loudspeaker exactly as I uploaded them, and everything else is silence.
 2. My channels keep their timing, to the sample.
-3. Every channel gets a speaker of its own, or I'm told that the venue is unsuitable.
-4. No other choice of speakers would change the channels' directions less in total.
+3. Every channel gets a speaker of its own, or I'm told why there's no file. A pinned channel plays
+   on the speaker that I chose, and any other on a speaker of its own kind.
+4. No other choice that keeps the pins and kinds would change the directions less in total.
 5. Ranges that I download separately join into the same bytes as a full download, even if someone
    edits the piece or the venue meanwhile.
 6. Nobody else can change my piece or my venue, or see my piece before I publish it.
@@ -16,6 +17,7 @@ There are none.
 8. Every sample that I download is the one that was uploaded, or the download fails.
 9. A refused upload leaves my piece as it was, and no file behind.
 10. With a join code set, nobody becomes a member without it.
+11. Only I can change my venue's pins, and they never give away a draft.
 
 ## Other rules
 - With `JOIN_CODE` set, a request to join whose `code` isn't exactly that gets 403 `wrong_join_code`,
@@ -26,24 +28,36 @@ There are none.
 - Any member may both upload pieces and register venues.
 - A change of direction is the angle on the sphere. It's rounded to a millionth of a degree, and so
   are the two directions before it's measured. Distance isn't used.
-- Where swapping two channels' speakers would leave the total the same, the larger of their two
-  changes is kept as small as it can be. Other ties go by the order of the outputs and the order in
-  which the channels were added. So uploading the same channels in another order can change one.
+- Where swapping the speakers of two unpinned channels of one kind would leave the total the same,
+  the larger of their two changes is kept as small as it can be. Other ties go by the order of the
+  outputs and the order in which the channels were added. So uploading the same channels in another
+  order can change one.
 - The least total stands, even where it puts two neighbors the wrong way round, as it can off the
   horizon.
-- Where its speakers stand never makes a venue unsuitable. Only having too few does.
+- Where its speakers stand never makes a venue unsuitable. Only having too few free ones of a kind
+  does. The message counts the unpinned channels and speakers of each kind that's short.
+- A kind is exactly `main` or `sub`, and anything else gets 400, even an empty one or a null. Left
+  out, it's `main`, even when a channel is replaced. So is all that was stored before kinds.
+- A `PUT` of pins is refused with 404, then 403, then 400. A repeat under an `idempotency-key` also
+  gets 404 once the piece is hidden. Of two pins with the same channel or speaker, the later is bad.
+- A `DELETE` of pins gets 404 only if the venue doesn't exist. Its technician gets 204 whatever the
+  piece, and anyone else 403.
+- Pins follow names, and outlast restarts, withdrawing and replacing a channel. A broken pin stays in
+  the list, and works again once its names do. Pins go with their piece or their venue.
+- An arrangement, or its file's address, is refused with `no_channels`, then `broken_pin`, then
+  `unsuitable_venue`.
 - The last edit wins. A `PUT` ignores `If-Match` and `If-None-Match`.
 - The file starts at offset 0, so silence before the earliest channel is kept.
 - An upload has to be one or more whole samples, and has to give its azimuth and offset. Any
-  parameter but those and the elevation gets 400, which names the first such one.
+  parameter but those, the elevation and the kind gets 400, which names the first such one.
 - An upload can't be resumed or sent in parts: one with a `Content-Range` gets 400. One that has a
   `Content-Encoding` such as gzip, or is a multipart form, gets 415.
 - A body that begins as an audio file is refused as soon as that shows, before the check for whole
   samples. Channels that were stored with a header before that rule stay as they are.
 - A piece with no channels can't be published or arranged. A composer can arrange their own draft.
 - Every member sees every venue. Someone else's draft gets 404, as if it didn't exist.
-- A download that has begun goes on if its venue is changed or its piece is withdrawn. It breaks off
-  if a channel that it still needs is replaced or deleted.
+- A download that has begun goes on if its venue or pins are changed or its piece is withdrawn. It
+  breaks off if a channel that it still needs is replaced or deleted.
 - If a channel's file is missing from the disk, a download that needs it gets 503, and if the file
   is too short, 500. One that has begun breaks off. What's left of the 4 KiB page that was cut can't
   be checked, so it isn't sent, and nor is any of a short file that has no checksums yet.
