@@ -7,6 +7,7 @@ import server/rules
 import server/verbs { Verbs }
 import ./access
 import ./direction { Azimuth, Direction, Elevation }
+import ./kind { Kind }
 import ./piece { Channel, ChannelName, Piece }
 import ./pieces
 import ./sample_files { Damaged, upload_time_limit }
@@ -25,13 +26,18 @@ pub fn add_routes(edit router: http.Router<Text>) {
   router.with(uploads, group => group.write_stream("PUT /pieces/:id/channels/:name", store_channel))
 }
 
-data Placement is http.Query { azimuth: Azimuth, elevation: Elevation = 0.0, offset: Offset }
+data Placement is http.Query {
+  azimuth: Azimuth,
+  elevation: Elevation = 0.0,
+  offset: Offset,
+  kind: Kind = :main,
+}
 
 // The library skips a name that it doesn't know, which would leave a misspelled elevation at 0.
 fn read_placement(request: Request, query: http.Later<Placement>) -> Placement {
   for parameter in url.parse_query(request.target().cut('?').1 else "") {
-    if parameter.name is not "azimuth" | "elevation" | "offset" {
-      refusal = error.bad_request("an upload takes only azimuth, elevation and offset")
+    if parameter.name is not "azimuth" | "elevation" | "offset" | "kind" {
+      refusal = error.bad_request("an upload takes only azimuth, elevation, offset and kind")
       fail error.with_field(refusal, parameter.name)
     }
   }
@@ -51,10 +57,12 @@ fn store_channel(
   claim before Piece.put_channel(_, stored_name, stored) {
     stored_name == name
       and (any http.Later<Placement>.read(_) returned sent {
-        stored.offset == sent.offset and identical(stored.direction, Direction {
-          azimuth: sent.azimuth,
-          elevation: sent.elevation,
-        })
+        stored.offset == sent.offset
+          and stored.kind == sent.kind
+          and identical(stored.direction, Direction {
+            azimuth: sent.azimuth,
+            elevation: sent.elevation,
+          })
       })
       and any sample_files.save_body returned saved { saved == stored.file }
   }
@@ -65,7 +73,7 @@ fn store_channel(
     "a channel's name has at most 100 characters",
     code: "bad_name",
   )
-  Placement { azimuth, elevation, offset } = read_placement(request, query)
+  Placement { azimuth, elevation, offset, kind } = read_placement(request, query)
 
   // Refuse before the body is read, and check again once it has all come.
   database.change(
@@ -77,7 +85,7 @@ fn store_channel(
       state.finish_upload(file.id)
       var piece = access.own_piece(state, tx, id)
       status: u16 = if piece.channels.has(name) { 200 } else { 201 }
-      channel = Channel { direction: Direction { azimuth, elevation }, offset, file }
+      channel = Channel { direction: Direction { azimuth, elevation }, offset, file, kind }
       piece.put_channel(name, channel)
       state.pieces.put(id, Private(tx.user_id, piece))
       http.json_of(status, pieces.describe_channel(piece, name, channel))

@@ -24,7 +24,8 @@ test "a channel is kept as it was sent, and can be replaced and removed" {
         .status()
       == 201
     expect ann.get("/pieces/{piece}").json_at("channels.0")
-      == `{"name":"left","azimuth":22.5,"elevation":-10,"offset":7,"samples":2,"sha256":"`
+      == `{"name":"left","azimuth":22.5,"elevation":-10,"kind":"main","offset":7,"samples":2,`
+        + `"sha256":"`
         + codec.hex(sha256.sha256(samples))
         + `"}`
     expect ann.get(path).bytes() == samples
@@ -62,6 +63,24 @@ test "an upload needs its composer, whole samples, a direction and an offset" {
   })
 }
 
+test "a channel's kind is exactly main or sub, and is main if it's left out" {
+  with_server(() => {
+    ann = sign_up("ann")
+    piece = add_piece(ann)
+    path = "/pieces/{piece}/channels/x?azimuth=0&offset=0"
+    for (given, kind) in [("&kind=main", "main"), ("&kind=sub", "sub"), ("", "main")] {
+      expect ann.call_with_bytes("PUT", path + given, "ab").text_at("kind") == kind
+      expect ann.get("/pieces/{piece}").text_at("channels.0.kind") == kind
+    }
+
+    for given in ["=lfe", "=Sub", "=sub+", "=1", "=", "", "=sub&kind=main", "=sub&kind="] {
+      expect ann.call_with_bytes("PUT", "{path}&kind{given}", "cd").status() == 400
+    }
+
+    expect ann.get("/pieces/{piece}/channels/x").body == "ab"
+  })
+}
+
 test "a misspelled elevation is refused, and one that's left out is 0" {
   with_server(() => {
     ann = sign_up("ann")
@@ -83,8 +102,8 @@ test "an upload is stored with every parameter that it gives, or is told which o
   with_server(() => {
     ann = sign_up("ann")
     path = "/pieces/{add_piece(ann)}/channels/x"
-    for name in [drawn.first_bytes(40), "Azimuth", "elevation ", "offset[]", "name", "id"] {
-      if name.is_empty() or known.has(name) { continue }
+    for name in [drawn.first_bytes(40), "Azimuth", "elevation ", "offset[]", "Kind", "name", "id"] {
+      if name.is_empty() or known.has(name) or name == "kind" { continue }
 
       // It's added to the three, or takes the place of one, which mustn't hide it.
       for place in 0..=3 {

@@ -1,6 +1,7 @@
 // A composer's piece. All of its channels share one sample rate and format.
 import error
 import ./direction { Direction }
+import ./kind { Kind }
 import ./samples { Offset, SampleFormat, SampleRate }
 
 pub const max_channels = 256
@@ -11,7 +12,7 @@ pub type ChannelName = Text where 1 <= it.char_count() <= 100
 // `id` is the file's name on disk, and is never used for another.
 pub data SampleFile { id: Text, size: Size, sha256: Text }
 
-pub data Channel { direction: Direction, offset: Offset, file: SampleFile }
+pub data Channel { direction: Direction, offset: Offset, file: SampleFile, kind: Kind = :main }
 
 pub data Piece {
   title: Title,

@@ -4,6 +4,7 @@ import server/http { Created, Reply, Request, Response, SignedIn }
 import server/private_rows { Private }
 import server/verbs { Verbs }
 import ./access
+import ./kind { Kind }
 import ./listing { Entry, Listing, Wanted }
 import ./piece { Channel, Piece, Title }
 import ./samples { SampleFormat, SampleRate }
@@ -23,6 +24,7 @@ pub data ChannelResponse is Json {
   name: Text,
   azimuth: F64,
   elevation: F64,
+  kind: Kind,
   offset: Int,
   samples: Int,
   sha256: Text,
@@ -42,6 +44,7 @@ pub fn describe_channel(piece: Piece, name: Str, channel: Channel) -> ChannelRes
     name,
     azimuth: channel.direction.azimuth,
     elevation: channel.direction.elevation,
+    kind: channel.kind,
     offset: channel.offset,
     samples: piece.sample_count(channel),
     sha256: channel.file.sha256,

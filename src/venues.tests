@@ -7,7 +7,8 @@ test "a venue keeps its output order, with gaps" {
   with_server(() => {
     created = sign_up("tom").post("/venues", venue_json("Hall", [30, none, -30]))
     expect created.status() == 201
-    expect created.json_at("outputs.0") == `{"name":"at 30","azimuth":30,"elevation":0}`
+    expect created.json_at("outputs.0")
+      == `{"name":"at 30","azimuth":30,"elevation":0,"kind":"main"}`
     expect created.json_at("outputs.1") == "null"
     expect created.int_at("outputs.2.azimuth") == -30
   })
@@ -24,6 +25,22 @@ test "a venue needs a member, 1 to 1,024 outputs and real directions" {
     for direction in [`"azimuth":361`, `"azimuth":0,"elevation":-90.5`, `"azimuth":1e999`] {
       body = `{"name":"Hall","outputs":[{"name":"A",` + direction + "}]}"
       expect tom.post("/venues", body).status() == 400
+    }
+  })
+}
+
+test "a speaker's kind is exactly main or sub" {
+  with_server(() => {
+    tom = sign_up("tom")
+    hall = `{"name":"Hall","outputs":[{"name":"A","azimuth":0,"kind":KIND}]}`
+    for kind in [`"main"`, `"sub"`] {
+      created = tom.post("/venues", hall.replace("KIND", kind))
+      expect created.json_at("outputs.0.kind") == kind
+      expect tom.get("/venues/{created.text_at("id")}").json_at("outputs.0.kind") == kind
+    }
+
+    for kind in [`"Sub"`, `"lfe"`, `""`, "null", "1", `["sub"]`, `{"sub":[]}`, `{"sub":null}`] {
+      expect tom.post("/venues", hall.replace("KIND", kind)).status() == 400
     }
   })
 }
