@@ -1,7 +1,8 @@
 import tasks
 import server/scenarios { Reply, TestClient, becomes_true, count_files_containing, kill, start }
 import ./helpers {
-  add_piece, add_venue, file_path, get_range, sign_up, upload, venue_json, with_server,
+  Film, add_piece, add_venue, file_path, get_range, hall, sign_up, upload, venue_json, with_server,
+  without_kinds,
 }
 
 with scenarios
@@ -51,7 +52,39 @@ test "a venue with too few speakers is unsuitable" {
     (piece, tom) = (publish_duet(sign_up("ann")), sign_up("tom"))
     refusal = tom.get("/pieces/{piece}/venues/{add_venue(tom, [0, none])}")
     expect refusal.status() == 409 and refusal.contains("unsuitable_venue")
-    expect refusal.contains("the piece needs 2 speakers, and the venue has 1")
+    expect refusal.contains("the piece needs 2 mains, and 1 is free")
+  })
+}
+
+test "a channel plays only on a speaker of its own kind" {
+  with_server(() => {
+    film = Film()
+    expect film.played() == (20, "L1R1C1B1....")
+    address = film.plan().text_at("raw.path")
+
+    film.withdraw()
+    film.remove("lfe")
+    expect film.played() == (10, "L1R1C1......")
+    film.upload("lfe", "azimuth=10", "B1")
+    expect film.in_venue(without_kinds(hall())).played() == (0, "L1R1B1C1....")
+
+    expect film.ann.get(address).status() == 410
+    film.upload("lfe", "azimuth=10&kind=sub", "B1")
+    expect film.ann.get(address).status() == 200
+  })
+}
+
+test "an unsuitable venue is told each kind that it has too few of" {
+  with_server(() => {
+    film = Film()
+    expect film.in_venue(without_kinds(hall()))
+      .is_unsuitable("the piece needs 1 sub, and 0 are free")
+    expect film.in_venue([none])
+      .is_unsuitable("the piece needs 3 mains, and 0 are free; it also needs 1 sub, and 0 are free")
+
+    film.withdraw()
+    for name in ["lfe", "fifth"] { film.upload(name, "azimuth=0", "ab") }
+    expect film.is_unsuitable("the piece needs 5 mains, and 4 are free")
   })
 }
 

@@ -1,5 +1,5 @@
 // What the scenes share. They run the real server on a simulated network, disk and clock.
-import json
+import json { Json }
 import random
 import server/scenarios { Reply, TestClient, anonymous, as_user, main_host, stored_rows }
 import ./main
@@ -95,4 +95,77 @@ pub fn has_files_for(channel_count: Int) -> Bool {
   ["data/channels/", "data/checksums/"].all(folder => {
     paths.count(path => path.contains(folder)) == channel_count
   })
+}
+
+pub data Seat is Json { name: Text, azimuth: Int, kind: Text? = none }
+
+// The outputs of a small hall, with a subwoofer in front.
+pub fn hall() -> List<Seat?> {
+  [
+    Seat { name: "L", azimuth: 30 },
+    Seat { name: "R", azimuth: -30 },
+    Seat { name: "C", azimuth: 10 },
+    Seat { name: "Sub", azimuth: 0, kind: "sub" },
+    none,
+    Seat { name: "Solo", azimuth: 90 },
+  ]
+}
+
+pub fn without_kinds(outputs: [Seat?]) -> List<Seat?> {
+  outputs.map(output => output.map(seat => Seat { ..seat, kind: none }))
+}
+
+pub fn hall_json(outputs: List<Seat?>) -> Text {
+  "\{\"name\":\"Hall\",\"outputs\":{json.encode(outputs)}}"
+}
+
+// Ann's published piece and Tom's hall. By direction alone, its centre would be on the subwoofer.
+pub data Film { ann: TestClient, tom: TestClient, piece: Text, venue: Text }
+
+pub fn Film.new() -> Film {
+  (ann, tom) = (sign_up("ann"), sign_up("tom"))
+  film = Film { ann, tom, piece: add_piece(ann), venue: "" }.in_venue(hall())
+  film.upload("left", "azimuth=30", "L1")
+  film.upload("right", "azimuth=-30", "R1")
+  film.upload("centre", "azimuth=0", "C1")
+  film.upload("lfe", "azimuth=10&kind=sub", "B1")
+  film.publish()
+  film
+}
+
+// The same piece, in another venue of Tom's.
+pub fn Film.in_venue(self, outputs: List<Seat?>) -> Film {
+  Film { ..self, venue: @tom.post("/venues", hall_json(outputs)).text_at("id") }
+}
+
+pub fn Film.upload(self, name: Str, query: Str, samples: Str) {
+  path = "/pieces/{@piece}/channels/{name.percent_encode()}?offset=0&{query}"
+  expect @ann.call_with_bytes("PUT", path, samples).status() < 300
+}
+
+pub fn Film.publish(self) {
+  expect @ann.post("/pieces/{@piece}/publish", "").status() == 204
+}
+
+pub fn Film.withdraw(self) {
+  expect @ann.post("/pieces/{@piece}/withdraw", "").status() == 204
+}
+
+pub fn Film.remove(self, name: Str) {
+  expect @ann.delete("/pieces/{@piece}/channels/{name.percent_encode()}").status() == 204
+}
+
+pub fn Film.plan(self) -> Reply { @ann.get("/pieces/{@piece}/venues/{@venue}") }
+
+// The total change and the raw file, with a dot for each zero byte.
+pub fn Film.played(self) -> (Int, Text) {
+  plan = @plan()
+  (plan.int_at("total_change"), @ann.get(plan.text_at("raw.path")).body.replace("\0", "."))
+}
+
+pub fn Film.is_unsuitable(self, message: Str) -> Bool {
+  plan = @plan()
+  plan.status() == 409
+    and plan.text_at("error") == "unsuitable_venue"
+    and plan.text_at("message") == message
 }

@@ -1,4 +1,10 @@
-fn at(azimuth: Int) -> Direction { Direction { azimuth: F64(azimuth), elevation: 0.0 } }
+import random
+
+fn on_horizon(azimuth: F64) -> Place {
+  Place { direction: Direction { azimuth, elevation: 0.0 }, group: :of_kind(:main) }
+}
+
+fn at(azimuth: Int) -> Place { on_horizon(F64(azimuth)) }
 
 fn route_on_ring(intended: [Int], outputs: [Int?]) -> List<Size?>? {
   route(intended.map(at), outputs.map(output => output.map(at)))
@@ -23,14 +29,15 @@ test "an output with no speaker doesn't make a venue suitable" {
   expect route_on_ring([30, -30], [0, none, none]) is none
 }
 
-// The least total for these channels, found by trying every free speaker for each.
-fn least_total(intended: [Direction], edit free: List<Direction?>) -> Int? {
+// The least total for these channels, found by trying every free speaker of its group for each.
+fn least_total(intended: [Place], edit free: List<Place?>) -> Int? {
   channel = intended.first() else return 0
   var totals = List<Int>()
   for output in 0..free.size {
+    if free[output]?.group != channel.group { continue }
     speaker = free[output].take() else continue
     if least_total(intended[1..], edit free) is some(rest) {
-      totals.push(rest + channel.point().angle_to(speaker.point()))
+      totals.push(rest + channel.direction.point().angle_to(speaker.direction.point()))
     }
 
     free[output] = speaker
@@ -39,11 +46,11 @@ fn least_total(intended: [Direction], edit free: List<Direction?>) -> Int? {
   totals.min()
 }
 
-type FewChannels = List<Direction> where it.size <= 5
-type FewOutputs = List<Direction?> where it.size <= 7
+type FewChannels = List<Place> where it.size <= 5
+type FewOutputs = List<Place?> where it.size <= 7
 
 test "no other routing changes the directions less" (intended: FewChannels, outputs: FewOutputs) {
-  var free: List<Direction?> = copy outputs
+  var free: List<Place?> = copy outputs
   least = least_total(intended, edit free)
   played = route(intended, outputs) else {
     expect least is none
@@ -53,7 +60,8 @@ test "no other routing changes the directions less" (intended: FewChannels, outp
   var total = 0
   for output, playing in played {
     if (playing, outputs[output]) is (some(channel), some(speaker)) {
-      total += intended[channel].point().angle_to(speaker.point())
+      expect intended[channel].group == speaker.group
+      total += intended[channel].direction.point().angle_to(speaker.direction.point())
     }
   }
 
@@ -83,12 +91,43 @@ test "no swap keeps the total and lowers the larger change" (
   }
 }
 
+// What one group's outputs would play if there were no other groups.
+fn route_alone(group: Group, intended: [Place], outputs: [Place?]) -> List<Size?>? {
+  channels = List.filled_by(intended.size, i => i).filter(i => intended[i].group == group)
+  speakers = outputs.map(output => if output?.group == group { output } else { none })
+  played = try route(channels.map(i => intended[i]), speakers)
+  played.map(playing => playing.map(i => channels[i]))
+}
+
+type Count = Int where 0 <= it <= 40
+
+// Having no spare speakers drives the search's prices highest.
+test "each group is routed as it would be alone, ties included" (seed: u64, count: Count) {
+  var rng = random.new(seed)
+  groups = Kind.all.map(kind => Group.of_kind(kind))
+  intended = List.filled_by(count, _ => Place {
+    ..at(30 * rng.below(3)),
+    group: groups[rng.below(groups.size)],
+  })
+
+  var outputs = (intended + intended.first_items(each(0, 5))).map(channel => {
+    some(Place { ..at(30 * rng.below(12)), group: channel.group })
+  })
+
+  rng.shuffle(edit outputs)
+  played = route(intended, outputs) else panic("there are enough speakers")
+  for group in groups {
+    alone = route_alone(group, intended, outputs) else panic("there are enough speakers")
+    for output, speaker in outputs {
+      if speaker?.group == group { expect played[output] == alone[output] }
+    }
+  }
+}
+
 // From far right to far left, in sevenths of a degree, as on a ring of 7, 14 or 21 speakers.
 type Sevenths = Int where -630 <= it <= 630
 
-fn in_front(sevenths: Int) -> Direction {
-  Direction { azimuth: F64(sevenths) / 7.0, elevation: 0.0 }
-}
+fn in_front(sevenths: Int) -> Place { on_horizon(F64(sevenths) / 7.0) }
 
 // This is the harm that the rule for ties is there to prevent.
 test "in front of the audience, left and right are never reversed" (

@@ -2,15 +2,12 @@
 // that have speakers, so it turns a speaker's number into its output's.
 part of routing
 
-spec fn are_changes(
-  costs: Costs,
-  intended: [Direction],
-  outputs: [Direction?],
-  wired: [Size],
-) -> Bool {
+spec fn are_changes(costs: Costs, intended: [Place], outputs: [Place?], wired: [Size]) -> Bool {
   every channel in 0..intended.size {
     every speaker, output in wired {
-      cost_of(costs, channel, speaker) == change_on(intended, outputs, channel, output)
+      if suits(intended, outputs, channel, output) {
+        cost_of(costs, channel, speaker) == change_on(intended, outputs, channel, output)
+      }
     }
   }
 }
@@ -21,12 +18,12 @@ spec fn speakers_of(choice: [Size], wired: [Size]) -> List<Size> {
 
 proof fn choice_is_assignment(
   costs: Costs,
-  intended: [Direction],
-  outputs: [Direction?],
+  intended: [Place],
+  outputs: [Place?],
   wired: [Size],
   choice: [Size],
 ) {
-  require is_choice(choice, intended.size, outputs) and are_changes(costs, intended, outputs, wired)
+  require is_choice(choice, intended, outputs) and are_changes(costs, intended, outputs, wired)
   require wired.size <= 1 << 48 and every output in choice { wired.has(output) }
   claim is_assignment(speakers_of(choice, wired), intended.size, wired.size)
   claim total_cost(costs, speakers_of(choice, wired)) == total_chosen(intended, outputs, choice)
@@ -38,8 +35,8 @@ proof fn choice_is_assignment(
 }
 
 proof fn playing_adds(
-  intended: [Direction],
-  outputs: [Direction?],
+  intended: [Place],
+  outputs: [Place?],
   played: [Size?],
   output: Size,
   channel: Size,
