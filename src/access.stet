@@ -5,7 +5,9 @@ import server/http { SignedIn }
 import server/private_rows { Private }
 import server/saved_state { Tx }
 import ./piece { Piece }
+import ./pin { Pin }
 import ./state { State }
+import ./venue { Venue }
 
 // Every member may see a venue, but only its technician may change it.
 pub fn check_owns_venue(state: State, tx: Tx, id: Str) {
@@ -55,4 +57,22 @@ pub fn own_piece(state: State, tx: Tx, id: Str) -> Piece {
   if stored.owner == tx.user_id { return piece }
   if not piece.is_published { fail error.not_found() }
   fail error.forbidden("only its composer can change a piece", code: "not_yours")
+}
+
+// A piece, a venue, and the pins that it has there.
+pub data Booking { piece: Piece, venue: Venue, pins: List<Pin> }
+
+// Pins name a piece's channels, so they're only for those who may see it.
+pub fn visible_booking(state: State, caller: SignedIn<Text>, id: Str, venue_id: Str) -> Booking {
+  claim succeeds
+    == (state.pieces.get(id) is some(stored)
+      and may_see(caller.id, stored)
+      and state.venues.has(venue_id))
+  claim if succeeds { is_stored_at(result.piece, state, id) }
+
+  piece = visible_piece(state, caller, id)
+  venue = error.found(state.venues.get(venue_id)).venue
+  stored = state.pins.get((venue_id, id)) else return Booking { piece, venue, pins: [] }
+  pins = stored.read(private_rows.read_as(stored.owner)) else panic("its owner can read a row")
+  Booking { piece, venue, pins }
 }

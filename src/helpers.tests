@@ -169,3 +169,21 @@ pub fn Film.is_unsuitable(self, message: Str) -> Bool {
     and plan.text_at("error") == "unsuitable_venue"
     and plan.text_at("message") == message
 }
+
+// Each pin is a channel and a speaker.
+pub fn pins_json(pins: [(Text, Text)]) -> Text {
+  items = pins.map(
+    ((channel, speaker)) => json.object().put("channel", channel).put("speaker", speaker).finish()
+  )
+  "\{\"pins\":[{items.join(",")}]}"
+}
+
+pub fn Film.pins_path(self) -> Text { "/pieces/{@piece}/venues/{@venue}/pins" }
+
+pub fn Film.pin(self, pins: [(Text, Text)]) {
+  expect has_body(@tom.put(@pins_path(), pins_json(pins)), 200, pins_json(pins))
+}
+
+pub fn Film.has_pins(self, pins: [(Text, Text)]) -> Bool {
+  has_body(@ann.get(@pins_path()), 200, pins_json(pins))
+}

@@ -19,15 +19,19 @@ import ./checksum_files { Rebuilder }
 import ./concerts
 import ./join_code { JoinCode }
 import ./pieces
+import ./pins
 import ./privacy
+import ./refusals
 import ./sample_files
 import ./state { database }
 import ./venues
 
-// Only these functions can look inside a stored piece. The first two claim whom they do that for.
+// Only these functions can look inside a stored piece or its pins. The first three claim whom they
+// do that for.
 claim never uses private_rows.read_as except [
   access.read_piece,
   access.own_piece,
+  access.visible_booking,
   state.State.add_to_change,
   state.State.rules,
 ]
@@ -46,6 +50,7 @@ fn add_routes(edit router: http.Router<Text>) {
   pieces.add_routes(edit router)
   channels.add_routes(edit router)
   venues.add_routes(edit router)
+  pins.add_routes(edit router)
   concerts.add_routes(edit router)
   sample_files.add_upkeep(edit router)
   checksum_files.add_upkeep(edit router)
@@ -87,7 +92,7 @@ fn main() {
           port,
           http_config,
           sign_in,
-          http.coded_errors,
+          refusals.respond,
           add_routes,
           store: database.upkeep(),
         )

@@ -4,7 +4,7 @@ import server/request_search
 import server/scenarios { anonymous, count_files_containing, day, wait, write }
 import server/two_worlds
 import ./helpers {
-  add_piece, add_venue, file_path, log_in, request_head, sign_up, upload, with_server,
+  add_piece, add_venue, file_path, log_in, pins_json, request_head, sign_up, upload, with_server,
 }
 
 with scenarios
@@ -13,7 +13,9 @@ fn set_up_customer(name: Str) -> Customer {
   (owner, spare) = (sign_up(name), log_in(name))
   draft = add_piece(owner)
   _ = upload(owner, draft, "{name}-left", 30, 0, name.repeat(2))
-  plan = owner.get("/pieces/{draft}/venues/{add_venue(owner, [30, none, -30])}")
+  path = "/pieces/{draft}/venues/{add_venue(owner, [30, none, -30])}"
+  _ = owner.put("{path}/pins", pins_json([("{name}-left", "at -30")]))
+  plan = owner.get(path)
   _ = owner.get(plan.text_at("raw.path"))
   Customer { people: [owner], leavers: [(spare, spare.new_request("POST", "/logout", ""))] }
 }
@@ -25,6 +27,7 @@ test "each route keeps members apart" {
     :shared_reply("GET /venues"),
     :shared_input("GET /venues/:id", "id"),
     :shared_input("GET /pieces/:id/venues/:venue", "venue"),
+    :shared_input("GET /pieces/:id/venues/:venue/pins", "venue"),
     // Publishing is how a composer shows a piece to them all.
     :grants_access("POST /pieces/:id/publish"),
     :shared_reply("GET /pieces"),
@@ -51,7 +54,7 @@ test "nobody else can tell that Ann has a draft" {
   })
 }
 
-// Bo has the addresses of this piece and its file, from when it was published.
+// Bo has the addresses of this piece and its file, from when it was published, and has pinned it.
 test "nobody else can tell whether Ann has withdrawn a piece and reworked it, or deleted it" {
   set_time_limit(5m)
   two_worlds.run(with_server, worlds => {
@@ -60,6 +63,7 @@ test "nobody else can tell whether Ann has withdrawn a piece and reworked it, or
     _ = upload(ann, piece, "solo", 0, 0, "ab")
     _ = ann.post("/pieces/{piece}/publish", "")
     plan = "/pieces/{piece}/venues/{venue}"
+    expect bo.put("{plan}/pins", pins_json([("solo", "at 0")])).status() == 200
     file = bo.get(plan).text_at("raw.path")
     _ = worlds.secretly_either(
       owner: ann,
@@ -70,7 +74,7 @@ test "nobody else can tell whether Ann has withdrawn a piece and reworked it, or
       },
       () => ann.delete("/pieces/{piece}"),
     )
-    worlds.also_get([plan, file, "/pieces/{piece}/channels/solo", "/pieces?limit=1"])
+    worlds.also_get([plan, "{plan}/pins", file, "/pieces/{piece}/channels/solo", "/pieces?limit=1"])
   })
 }
 

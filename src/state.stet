@@ -6,6 +6,7 @@ import server/private_rows { Private }
 import server/saved_state { Tx }
 import server/store
 import ./piece { Piece }
+import ./pin { Pin }
 import ./venue { Venue }
 
 const max_bytes_per_member = 256 << 30
@@ -57,6 +58,9 @@ pub type State {
   // A piece's owner is its composer. Handlers can only look inside one through access.stet.
   pub pieces: store.Table<Text, Private<Piece>, store.InMemory, PieceIndexes> = store.Table(),
   pub venues: store.Table<Text, VenueRow, store.InMemory, VenueIndexes> = store.Table(),
+  // A key is a venue's id and a piece's, and the owner is the technician. These are private too,
+  // since they name the piece's channels.
+  pub pins: store.Table<(Text, Text), Private<List<Pin>>> = store.Table(),
   // The sample files that are still arriving, each with the time to give up on it.
   pub uploads: store.Table<Text, Moment, store.InMemory, UploadIndexes> = store.Table(),
 }
@@ -69,7 +73,7 @@ pub const database = saved_state.Database<State>.new()
 // venues. Returns whether it has to be called again.
 pub fn State.remove_more_of_member(edit self, tx: Tx) -> Bool {
   // A new table won't compile until it's listed here.
-  State { pieces: _, venues: _, uploads: _ } = self
+  State { pieces: _, venues: _, pins: _, uploads: _ } = self
   if @pieces.all_with_key(it => it.composer, tx.user_id).limit(1).keys() is [id] {
     if @pieces.get(id)?.owner != tx.user_id { panic("pieces are indexed by their composer") }
     @pieces.remove(id)
@@ -126,7 +130,7 @@ pub State is saved_state.Stored {
   // This runs after every change, whichever route made it. If a rule is broken, nothing is saved.
   fn rules(before: State, after: State, edit tx: Tx) {
     // A new table won't compile until it's listed here.
-    State { pieces, venues, uploads: _ } = after
+    State { pieces, venues, pins, uploads: _ } = after
 
     only_own_pieces = pieces.all_old_rows(before.pieces, row => row.owner == tx.user_id)
       and pieces.all_new_values(before.pieces, row => row.owner, id => id == tx.user_id)
@@ -175,5 +179,13 @@ pub State is saved_state.Stored {
       venues.count_by(it => it.technician, tx.user_id) <= max_venues_per_member,
       message: "You have too many venues.",
     )
+
+    only_own_pins = pins.all_changes(before.pins, (key, _, _) => {
+      before.venues.get(key.0)?.technician == tx.user_id
+    })
+
+    kept_only_own_pins =
+      tx.keeps_rule("only its technician can change a venue's pins", only_own_pins)
+    proved require kept_only_own_pins
   }
 }

@@ -9,6 +9,7 @@ fn is_allowed(user_id: Str, make_edit: fn(edit State)) -> Bool {
   put_piece(edit before, "draft", "ann")
   before.pieces.put("premiere", Private("ann", Piece { ..rain(), is_published: true }))
   put_venue(edit before, "hall", "ann")
+  put_pins(edit before, "hall", "premiere", "ann")
   is_allowed_from(before, user_id, make_edit)
 }
 
@@ -21,6 +22,10 @@ fn is_allowed_from(before: State, user_id: Str, make_edit: fn(edit State)) -> Bo
 
 fn put_venue(edit state: State, id: Str, technician: Str) {
   state.venues.put(id, VenueRow { technician, venue: Venue { name: "Hall", outputs: [none] } })
+}
+
+fn put_pins(edit state: State, venue: Str, piece: Str, technician: Str) {
+  state.pins.put((venue, piece), Private(technician, List<Pin>()))
 }
 
 fn rain() -> Piece {
@@ -88,6 +93,14 @@ test "only its technician can change a venue" {
 test "a member has at most 200 venues" {
   expect is_allowed("ann", state => for i in 1..200 { put_venue(edit state, "{i}", "ann") })
   expect not is_allowed("ann", state => for i in 1..201 { put_venue(edit state, "{i}", "ann") })
+}
+
+test "only its technician can change a venue's pins" {
+  member = each("ann", "bo")
+  expect is_allowed(member, state => put_pins(edit state, "hall", "draft", member))
+    == (member == "ann")
+  expect is_allowed(member, state => state.pins.remove(("hall", "premiere"))) == (member == "ann")
+  expect not is_allowed("bo", state => put_pins(edit state, "hall", "premiere", "bo"))
 }
 
 test "what a removed member owned is deleted, and nothing else is" {

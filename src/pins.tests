@@ -1,0 +1,112 @@
+import server/scenarios { Reply, anonymous, kill, power_loss, start }
+import ./helpers { Film, hall, pins_json, sign_up, with_server }
+
+with scenarios
+
+fn is_refusal(reply: Reply, status: Int, code: Str) -> Bool {
+  reply.status() == status and reply.text_at("error") == code
+}
+
+test "pins are kept in the order given, for one piece in one venue, until they're replaced" {
+  with_server(() => {
+    (film, bo) = (Film(), sign_up("bo"))
+    expect bo.get(film.pins_path()).body == `{"pins":[]}`
+    both = `{"pins":[{"channel":"right","speaker":"Sub"},{"channel":"centre","speaker":"L"}]}`
+    reply = film.tom.put(film.pins_path(), both)
+    expect reply.status() == 200 and reply.body == both
+
+    power_loss()
+    start([])
+    expect bo.get(film.pins_path()).body == both
+    expect film.in_venue(hall()).has_pins([])
+
+    film.pin([("left", "Solo")])
+    expect film.has_pins([("left", "Solo")])
+    film.pin([])
+    expect film.has_pins([])
+    film.pin([("left", "Solo")])
+    expect film.tom.delete(film.pins_path()).status() == 204 and film.has_pins([])
+  })
+}
+
+test "a list with a bad pin changes nothing, and is told the first one's channel" {
+  odd = "\"\\\n\0🎻".repeat(2_000)
+  with_server(() => {
+    film = Film()
+    film.pin([("centre", "Solo")])
+    cases: List<(List<(Text, Text)>, Text)> = [
+      ([("Centre", "C")], "Centre"),
+      ([("left", "solo")], "left"),
+      ([("left", "L"), ("left", "R")], "left"),
+      ([("left", "L"), ("right", "L")], "right"),
+      ([("left", "L"), ("lfe", ""), ("right", "L"), ("nobody", "R")], "lfe"),
+      ([("", "L")], ""),
+      ([(odd, "L")], odd),
+    ]
+    for (pins, named) in cases {
+      refusal = film.tom.put(film.pins_path(), pins_json(pins))
+      expect is_refusal(refusal, 400, "bad_pin") and refusal.text_at("channel") == named
+    }
+
+    for body in [`{}`, `{"pins":null}`, `{"pins":[{"channel":"left"}]}`, "["] {
+      expect film.tom.put(film.pins_path(), body).status() == 400
+    }
+
+    expect film.has_pins([("centre", "Solo")])
+    twins = film.in_venue(hall() + hall().first_items(1))
+    expect is_refusal(film.tom.put(twins.pins_path(), pins_json([("left", "L")])), 400, "bad_pin")
+    twins.pin([("left", "R")])
+  })
+}
+
+test "only its technician changes a venue's pins, whatever anyone else sends" {
+  with_server(() => {
+    film = Film()
+    film.pin([("centre", "Solo")])
+    path = film.pins_path()
+    for member in [film.ann, sign_up("bo")] {
+      for body in [pins_json([("left", "L")]), pins_json([("nobody", "L")]), "["] {
+        expect is_refusal(member.put(path, body), 403, "not_yours")
+      }
+
+      expect is_refusal(member.delete(path), 403, "not_yours")
+      expect is_refusal(member.delete(path.replace(film.piece, "nothing")), 403, "not_yours")
+    }
+
+    for method in ["GET", "PUT", "DELETE"] {
+      body = if method == "PUT" { pins_json([]) } else { "" }
+      expect anonymous().call(method, path, body).status() == 401
+      expect film.tom.call(method, path.replace(film.venue, "nowhere"), body).status() == 404
+    }
+
+    expect film.has_pins([("centre", "Solo")])
+  })
+}
+
+test "the pins of a withdrawn piece are hidden from the technician, who can still delete them" {
+  with_server(() => {
+    film = Film()
+    (path, tom) = (film.pins_path(), film.tom)
+    (missing, pins) = (path.replace(film.piece, "nothing"), pins_json([("centre", "Solo")]))
+    retrying = tom.with_header("idempotency-key", "once")
+    for _ in 0..2 { expect retrying.put(path, pins).body == pins }
+
+    film.withdraw()
+    absent = tom.get(missing)
+    expect absent.status() == 404
+    for reply in [
+      tom.get(path),
+      tom.put(missing, pins),
+      tom.put(path, pins),
+      tom.put(path, "["),
+      retrying.put(path, pins),
+    ] {
+      expect reply.status() == 404 and reply.body == absent.body
+    }
+
+    expect film.has_pins([("centre", "Solo")])
+    expect is_refusal(film.ann.put(path, pins), 403, "not_yours")
+    expect tom.delete(path).status() == 204 and tom.delete(missing).status() == 204
+    expect film.has_pins([])
+  })
+}
