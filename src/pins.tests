@@ -1,5 +1,6 @@
-import server/scenarios { Reply, anonymous, kill, power_loss, start }
-import ./helpers { Film, hall, pins_json, sign_up, with_server }
+import tasks
+import server/scenarios { Reply, anonymous, power_loss, start, stored_rows, wait }
+import ./helpers { Film, add_piece, hall, pins_json, sign_up, with_server }
 
 with scenarios
 
@@ -108,5 +109,40 @@ test "the pins of a withdrawn piece are hidden from the technician, who can stil
     expect is_refusal(film.ann.put(path, pins), 403, "not_yours")
     expect tom.delete(path).status() == 204 and tom.delete(missing).status() == 204
     expect film.has_pins([])
+  })
+}
+
+type Ending = piece | venue | composer | technician
+
+fn end(film: Film, ending: Ending) -> Reply {
+  match ending {
+    :piece => film.ann.delete("/pieces/{film.piece}")
+    :venue => film.tom.delete("/venues/{film.venue}")
+    :composer => film.ann.delete("/me")
+    :technician => film.tom.delete("/me")
+  }
+}
+
+test "pins are deleted with their piece or venue, even if more are being sent, and no others are" {
+  set_time_limit(120s)
+  ending = each(Ending.all)
+  with_server(() => {
+    (film, bo) = (Film(), sign_up("bo"))
+    film.pin([("centre", "Solo")])
+    other = Film { ann: bo, tom: bo, piece: add_piece(bo), venue: "" }.in_venue(hall())
+    other.upload("solo", "azimuth=0", "ab")
+    other.pin([("solo", "Solo")])
+
+    (ended, late) = simulate(only: [], () => {
+      tasks.all(
+        () => end(film, ending),
+        () => film.tom.put(film.pins_path(), pins_json([("left", "L")])),
+      )
+    })
+
+    expect ended.status() == 204
+    expect late.status() is 200 | 404 or (ending is :technician and late.status() == 401)
+    wait(10s)
+    expect stored_rows("pins").size == 1 and other.has_pins([("solo", "Solo")])
   })
 }

@@ -40,6 +40,12 @@ pub PieceIndexes is store.Indexes<Text, Private<Piece>> {
   }
 }
 
+pub data PinIndexes { piece: store.Index<Text> }
+
+pub PinIndexes is store.Indexes<(Text, Text), Private<List<Pin>>> {
+  fn add_keys(edit self, key: (Text, Text), _stored: Private<List<Pin>>) { @piece.add(key.1) }
+}
+
 pub data UploadIndexes { deadline: store.Due }
 
 pub UploadIndexes is store.Indexes<Text, Moment> {
@@ -60,7 +66,8 @@ pub type State {
   pub venues: store.Table<Text, VenueRow, store.InMemory, VenueIndexes> = store.Table(),
   // A key is a venue's id and a piece's, and the owner is the technician. These are private too,
   // since they name the piece's channels.
-  pub pins: store.Table<(Text, Text), Private<List<Pin>>> = store.Table(),
+  pub pins: store.Table<(Text, Text), Private<List<Pin>>, store.InMemory, PinIndexes> =
+    store.Table(),
   // The sample files that are still arriving, each with the time to give up on it.
   pub uploads: store.Table<Text, Moment, store.InMemory, UploadIndexes> = store.Table(),
 }
@@ -69,19 +76,33 @@ pub State is store.Tables
 
 pub const database = saved_state.Database<State>.new()
 
-// Deletes one of the pieces of the member that this change is for, or if they have none left, their
-// venues. Returns whether it has to be called again.
+// Deletes one of the pieces of the member that this change is for, or if they have none left, one
+// of their venues, which may have pins for many pieces. Returns whether it has to be called again.
 pub fn State.remove_more_of_member(edit self, tx: Tx) -> Bool {
   // A new table won't compile until it's listed here.
   State { pieces: _, venues: _, pins: _, uploads: _ } = self
   if @pieces.all_with_key(it => it.composer, tx.user_id).limit(1).keys() is [id] {
     if @pieces.get(id)?.owner != tx.user_id { panic("pieces are indexed by their composer") }
-    @pieces.remove(id)
+    @remove_piece(id)
     return true
   }
 
-  for id in @venues.all_with_key(it => it.technician, tx.user_id).keys() { @venues.remove(id) }
-  false
+  [id] = @venues.all_with_key(it => it.technician, tx.user_id).limit(1).keys() else return false
+  if @venues.get(id)?.technician != tx.user_id { panic("venues are indexed by their technician") }
+  @remove_venue(id)
+  true
+}
+
+// Its pins go too, in every venue.
+pub fn State.remove_piece(edit self, id: Str) {
+  @pieces.remove(id)
+  for key in @pins.all_with_key(it => it.piece, id).keys() { @pins.remove(key) }
+}
+
+// Its pins go too, for every piece.
+pub fn State.remove_venue(edit self, id: Str) {
+  @venues.remove(id)
+  for key in @pins.all().under(id).keys() { @pins.remove(key) }
 }
 
 pub fn too_late() -> error.Error {
@@ -180,12 +201,27 @@ pub State is saved_state.Stored {
       message: "You have too many venues.",
     )
 
+    // A composer who deletes a piece also deletes its pins. The next rule lets nobody add any.
     only_own_pins = pins.all_changes(before.pins, (key, _, _) => {
-      before.venues.get(key.0)?.technician == tx.user_id
+      before.venues.get(key.0)?.technician == tx.user_id or not pieces.has(key.1)
     })
 
     kept_only_own_pins =
       tx.keeps_rule("only its technician can change a venue's pins", only_own_pins)
     proved require kept_only_own_pins
+
+    no_stray_pins = pins.all_changes(before.pins, (key, _, new_row) => {
+      new_row is none or (venues.has(key.0) and pieces.has(key.1))
+    })
+      and pieces.all_changes(
+        before.pieces,
+        (id, _, _) => pieces.has(id) or pins.count_by(it => it.piece, id) == 0,
+      )
+      and venues.all_changes(
+        before.venues,
+        (id, _, _) => venues.has(id) or pins.count_under(id) == 0,
+      )
+    kept_no_stray_pins = tx.keeps_rule("pins go with their piece or venue", no_stray_pins)
+    proved require kept_no_stray_pins
   }
 }
