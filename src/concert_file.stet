@@ -8,6 +8,7 @@ import ./arrangement { Arrangement, Part }
 import ./body { Sent }
 import ./interleave { Layout, Span, Track }
 import ./piece { Piece, SampleFile }
+import ./pin { Pin }
 import ./sample_files { block_size }
 import ./samples { Width }
 import ./venue { Venue }

@@ -9,7 +9,7 @@ fn wav_name(sample_format: SampleFormat, sample_rate: SampleRate) -> Text {
   direction = Direction { azimuth: 0.0, elevation: 0.0 }
   piece.put_channel("solo", Channel { direction, offset: 0, file })
   venue = Venue { name: "Hall", outputs: [Speaker { name: "front", azimuth: 0.0 }] }
-  ConcertFile(arrangement.arrange(piece, venue), :wav).name()
+  ConcertFile(arrangement.arrange(piece, venue, []), :wav).name()
 }
 
 // No route changes a piece's rate or format yet, so no scene would notice this.

@@ -16,16 +16,13 @@ pub fn add_routes(edit router: http.Router<Text>) {
   router.stream("GET /pieces/:id/files/:name", download)
 }
 
-// Reads the piece and the venue as they were at one moment.
+// Reads the piece, the venue and the pins as they were at one moment.
 fn find_arrangement(caller: SignedIn<Text>, request: Request, id: Str, venue: Str) -> Arrangement {
-  (piece, room) = database.read(request, state => {
-    (access.visible_piece(state, caller, id), error.found(state.venues.get(venue)).venue)
-  })
-
-  request.compute(() => arrangement.arrange(piece, room))
+  booking = database.read(request, state => access.visible_booking(state, caller, id, venue))
+  request.compute(() => arrangement.arrange(booking.piece, booking.venue, booking.pins))
 }
 
-data OutputResponse { output: Int, speaker: Text?, channel: Text?, change: F64? }
+data OutputResponse { output: Int, speaker: Text?, channel: Text?, change: F64?, pinned: Bool }
 OutputResponse is Json { writes_null = true }
 
 data FileResponse is Json { path: Text, size: Int }
@@ -46,6 +43,7 @@ fn show(caller: SignedIn<Text>, request: Request, id: Str, venue: Str) -> Arrang
       speaker: arranged.venue.outputs[output]?.name,
       channel: part?.name,
       change: part.map(playing => direction.degrees(playing.change)),
+      pinned: part?.is_pinned == true,
     }
   })
 

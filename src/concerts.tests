@@ -21,12 +21,13 @@ test "an arrangement says what each output plays, and how far that has moved" {
     (piece, tom) = (publish_duet(sign_up("ann")), sign_up("tom"))
     plan = tom.get("/pieces/{piece}/venues/{add_venue(tom, [-45, none, 180, 20])}")
     expect plan.json_at("outputs.0")
-      == `{"output":1,"speaker":"at -45","channel":"right","change":15}`
-    expect plan.json_at("outputs.1") == `{"output":2,"speaker":null,"channel":null,"change":null}`
+      == `{"output":1,"speaker":"at -45","channel":"right","change":15,"pinned":false}`
+    expect plan.json_at("outputs.1")
+      == `{"output":2,"speaker":null,"channel":null,"change":null,"pinned":false}`
     expect plan.json_at("outputs.2")
-      == `{"output":3,"speaker":"at 180","channel":null,"change":null}`
+      == `{"output":3,"speaker":"at 180","channel":null,"change":null,"pinned":false}`
     expect plan.json_at("outputs.3")
-      == `{"output":4,"speaker":"at 20","channel":"left","change":10}`
+      == `{"output":4,"speaker":"at 20","channel":"left","change":10,"pinned":false}`
     expect plan.int_at("total_change") == 25
   })
 }

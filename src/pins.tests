@@ -1,6 +1,8 @@
 import tasks
-import server/scenarios { Reply, anonymous, power_loss, start, stored_rows, wait }
-import ./helpers { Film, add_piece, hall, pins_json, sign_up, with_server }
+import server/scenarios { Reply, anonymous, kill, power_loss, start, stored_rows, wait }
+import ./helpers {
+  Film, Seat, add_piece, hall, hall_json, pins_json, sign_up, with_server, without_kinds,
+}
 
 with scenarios
 
@@ -144,5 +146,128 @@ test "pins are deleted with their piece or venue, even if more are being sent, a
     expect late.status() is 200 | 404 or (ending is :technician and late.status() == 401)
     wait(10s)
     expect stored_rows("pins").size == 1 and other.has_pins([("solo", "Solo")])
+  })
+}
+
+// The outputs that are pinned, counting from 1.
+fn pinned_outputs(film: Film) -> List<Int> {
+  plan = film.plan()
+  List
+    .filled_by(plan.int_at("outputs.size"), output => output + 1)
+    .filter(output => plan.json_at("outputs.{output - 1}.pinned") != "false")
+}
+
+fn is_broken_at(reply: Reply, channel: Str) -> Bool {
+  is_refusal(reply, 409, "broken_pin") and reply.text_at("channel") == channel
+}
+
+fn rewire(film: Film, outputs: List<Seat?>) {
+  expect film.tom.put("/venues/{film.venue}", hall_json(outputs)).status() == 200
+}
+
+fn renamed(outputs: [Seat?], from: Str, to: Str) -> List<Seat?> {
+  outputs.map(output => output.map(seat => if seat.name == from {
+    Seat { ..seat, name: to }
+  } else {
+    seat
+  }))
+}
+
+test "a pinned channel displaces another in one venue, and an address lasts while its bytes do" {
+  with_server(() => {
+    film = Film()
+    address = film.plan().text_at("raw.path")
+    expect pinned_outputs(film).is_empty()
+
+    film.pin([("centre", "L")])
+    for _ in 0..2 {
+      expect film.played() == (60, "C1R1L1B1....") and pinned_outputs(film) == [1]
+      expect film.tom.get(address).status() == 410
+      kill()
+      start([])
+    }
+
+    expect film.in_venue(hall()).played() == (20, "L1R1C1B1....")
+    _ = film.tom.delete(film.pins_path())
+    expect film.tom.get(address).status() == 200
+    film.pin([("left", "L")])
+    expect pinned_outputs(film) == [1] and film.tom.get(address).status() == 200
+  })
+}
+
+test "a pin overrides kinds, and is accepted even if it leaves too few speakers free" {
+  with_server(() => {
+    film = Film()
+    film.pin([("lfe", "Solo")])
+    expect film.played() == (90, "L1R1C1....B1")
+    address = film.plan().text_at("raw.path")
+
+    film.pin([("centre", "Sub")])
+    expect film.is_unsuitable("the piece needs 1 sub, and 0 are free")
+    expect film.tom.get(address).body == film.plan().body
+    film.pin([("centre", "Sub"), ("lfe", "C")])
+    expect film.played() == (0, "L1R1B1C1....") and pinned_outputs(film) == [3, 4]
+
+    plain = film.in_venue(without_kinds(hall()))
+    plain.pin([("lfe", "Sub")])
+    expect plain.played() == (20, "L1R1C1B1....")
+
+    small = film.in_venue(copy hall()[..3])
+    small.pin([("lfe", "C"), ("left", "L")])
+    expect small.is_unsuitable("the piece needs 2 mains, and 1 is free")
+  })
+}
+
+test "a pin follows its speaker's name, and is broken while that isn't on exactly one output" {
+  with_server(() => {
+    film = Film()
+    film.pin([("centre", "Solo")])
+    expect film.played() == (100, "L1R1..B1..C1")
+    reversed = hall().reversed()
+    rewire(film, reversed)
+    expect film.played() == (100, "C1..B1..R1L1")
+
+    address = film.plan().text_at("raw.path")
+    for (from, to) in [("Solo", "Voice"), ("C", "Solo")] {
+      rewire(film, renamed(reversed, from, to))
+      expect is_broken_at(film.plan(), "centre") and is_broken_at(film.tom.get(address), "centre")
+      expect film.has_pins([("centre", "Solo")])
+      rewire(film, reversed)
+      expect film.tom.get(address).status() == 200
+    }
+  })
+}
+
+test "a pin outlasts withdrawing and replacing its channel, and is broken while that's gone" {
+  with_server(() => {
+    film = Film()
+    film.pin([("centre", "Solo")])
+    film.withdraw()
+    expect film.played() == (100, "L1R1..B1..C1")
+    film.upload("centre", "azimuth=0&kind=sub", "C2")
+    expect film.played() == (100, "L1R1..B1..C2")
+
+    address = film.plan().text_at("raw.path")
+    film.remove("centre")
+    expect is_broken_at(film.plan(), "centre")
+    for path in [address, "/pieces/{film.piece}/venues/{film.venue}"] {
+      expect film.tom.get(path).body == film.tom.get(path.replace(film.piece, "nothing")).body
+    }
+
+    expect film.tom.delete(film.pins_path()).status() == 204
+    expect film.played() == (10, "L1R1..B1....")
+  })
+}
+
+test "the first broken pin is named, after no_channels and before unsuitable_venue" {
+  with_server(() => {
+    film = Film()
+    film.pin([("left", "L"), ("lfe", "Sub"), ("right", "R")])
+    rewire(film, copy hall()[..1])
+    expect is_broken_at(film.plan(), "lfe")
+
+    film.withdraw()
+    for name in ["left", "right", "centre", "lfe"] { film.remove(name) }
+    expect is_refusal(film.plan(), 409, "no_channels")
   })
 }

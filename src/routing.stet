@@ -5,8 +5,9 @@ import ./assignment { Costs, cost_of, is_assignment, total_cost }
 import ./direction { Direction }
 import ./kind { Kind }
 
-// A channel only plays on a speaker of its own group.
-pub type Group = of_kind(Kind)
+// A channel only plays on a speaker of its own group. Each pin, by its place in the list, makes a
+// group of one channel and one speaker. The rest are grouped by kind.
+pub type Group = of_kind(Kind) | pin(Size)
 
 // Where a channel is meant to be, or where a speaker is.
 pub data Place { direction: Direction, group: Group }

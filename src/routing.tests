@@ -104,7 +104,7 @@ type Count = Int where 0 <= it <= 40
 // Having no spare speakers drives the search's prices highest.
 test "each group is routed as it would be alone, ties included" (seed: u64, count: Count) {
   var rng = random.new(seed)
-  groups = Kind.all.map(kind => Group.of_kind(kind))
+  groups = Kind.all.map(kind => Group.of_kind(kind)) + [Group.pin(0), :pin(1)]
   intended = List.filled_by(count, _ => Place {
     ..at(30 * rng.below(3)),
     group: groups[rng.below(groups.size)],

@@ -22,11 +22,12 @@ spec fn end_of(part: Part?, width: Width) -> Int {
 pub proof fn every_sample_is_played(
   piece: Piece,
   venue: Venue,
+  pins: [Pin],
   container: Container,
   channels: [List<u8>],
   name: Text,
 ) {
-  claim if arrangement.arrange(piece, venue) returns arranged
+  claim if arrangement.arrange(piece, venue, pins) returns arranged
       and ConcertFile.new(arranged, container) returns file
       and file.fits(channels)
       and piece.channels.get(name) is some(channel) {
@@ -38,7 +39,7 @@ pub proof fn every_sample_is_played(
     }
   }
 
-  if arrangement.arrange(piece, venue) returns arranged
+  if arrangement.arrange(piece, venue, pins) returns arranged
       and ConcertFile.new(arranged, container) returns file
       and file.fits(channels) {
     prove every output, part in arranged.parts {
