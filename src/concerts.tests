@@ -1,8 +1,8 @@
 import tasks
 import server/scenarios { Reply, TestClient, becomes_true, count_files_containing, kill, start }
 import ./helpers {
-  Film, add_piece, add_venue, file_path, get_range, hall, sign_up, upload, venue_json, with_server,
-  without_kinds,
+  Film, add_piece, add_venue, file_path, get_range, hall, pins_json, sign_up, upload, venue_json,
+  with_server, without_kinds,
 }
 
 with scenarios
@@ -185,7 +185,7 @@ test "a file's address outlasts a restart, and any edit that leaves its bytes al
   })
 }
 
-type Edit = rewire | add_output | new_samples | new_offset | new_direction | remove_channel
+type Edit = rewire | add_output | new_samples | new_offset | new_direction | remove_channel | pin
 
 fn edit_duet(ann: TestClient, piece: Str, venue: Str, change: Edit) -> Reply {
   _ = ann.post("/pieces/{piece}/withdraw", "")
@@ -196,6 +196,7 @@ fn edit_duet(ann: TestClient, piece: Str, venue: Str, change: Edit) -> Reply {
     :new_offset => upload(ann, piece, "left", 30, 1, "L1L2")
     :new_direction => upload(ann, piece, "left", -90, 0, "L1L2")
     :remove_channel => ann.delete("/pieces/{piece}/channels/left")
+    :pin => ann.put("/pieces/{piece}/venues/{venue}/pins", pins_json([("left", "at -30")]))
   }
 }
 

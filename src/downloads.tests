@@ -1,8 +1,8 @@
 // Downloads that take several blocks, and what may happen to their channels meanwhile.
 import server/scenarios { TestClient, remove_file, wait, write_bytes_until, write_file }
 import ./helpers {
-  add_piece, add_venue, file_path, get_range, has_body, noise, request_head, samples_path, sign_up,
-  upload, venue_json, with_server,
+  add_piece, add_venue, file_path, get_range, has_body, noise, pins_json, request_head,
+  samples_path, sign_up, upload, venue_json, with_server,
 }
 import ./sample_files { block_size }
 
@@ -100,7 +100,7 @@ fn publish_long_and_short(composer: TestClient) -> (Text, List<u8>) {
   (piece, file)
 }
 
-type Harmless = rewire | delete_venue | withdraw | replace_finished_channel
+type Harmless = rewire | pin | delete_venue | withdraw | replace_finished_channel
 
 test "a download that has begun goes on unchanged if it keeps the channels that it still needs" {
   change = each(Harmless.all)
@@ -111,6 +111,7 @@ test "a download that has begun goes on unchanged if it keeps the channels that 
     body = download_around(tom, path, () => {
       reply = match change {
         :rewire => tom.put("/venues/{venue}", venue_json("Hall", [-30, 30]))
+        :pin => tom.put("/pieces/{piece}/venues/{venue}/pins", pins_json([("long", "at -30")]))
         :delete_venue => tom.delete("/venues/{venue}")
         :withdraw => ann.post("/pieces/{piece}/withdraw", "")
         :replace_finished_channel => {
@@ -123,7 +124,7 @@ test "a download that has begun goes on unchanged if it keeps the channels that 
     })
 
     expect body.size == file.size and file.starts_with(body)
-    expect tom.get(path).status() == if change is :rewire { 410 } else { 404 }
+    expect tom.get(path).status() == if change is :rewire | :pin { 410 } else { 404 }
   })
 }
 

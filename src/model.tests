@@ -1,10 +1,8 @@
-// Makes drawn edits to a piece and a venue on the real server, and compares each arrangement and
-// file with a plain model. The model shares no code with the server.
+// Makes drawn edits to a piece, a venue and its pins on the real server, and compares each
+// arrangement and file with a plain model. The model shares no code with the server.
 import sim
 import server/scenarios { Reply, TestClient, kill, start }
-import ./helpers {
-  add_piece, add_venue, get_range, noise, sign_up, upload, venue_json, with_server,
-}
+import ./helpers { Seat, add_piece, get_range, hall_json, noise, pins_json, sign_up, with_server }
 
 with scenarios
 
@@ -16,10 +14,26 @@ fn degrees_between(a: Hour, b: Hour) -> Int { 30 * min((a - b).abs(), 12 - (a - 
 type Name = viola | bass | horn | flute
 type Offset = Int where 0 <= it <= 4
 type SampleCount = Int where 1 <= it <= 4
-data Recording { hour: Hour, offset: Offset, sample_count: SampleCount }
+data Recording { hour: Hour, offset: Offset, sample_count: SampleCount, is_sub: Bool }
 
-type Room = List<Hour?> where 1 <= it.size <= 6
-type Action = put(Name, Recording) | remove(Name) | rewire(Room) | crash
+// A speaker is named for its hour, so names are sometimes shared, and rewiring may keep one.
+data Box { hour: Hour, is_sub: Bool = false }
+
+type Output = Int where 0 <= it < 6
+
+// A pin to whichever speaker is on this output when it's sent.
+data Wish { name: Name, output: Output }
+
+type Wishes = List<Wish> where it.size <= 4
+
+type Action =
+  | put(Name, Recording)
+  | remove(Name)
+  | rewire([Box?; 6], last: Output)
+  | pin(Wishes)
+  | unpin
+  | crash
+
 type Actions = List<Action> where it.size <= 8
 
 table Format | width: Size {
@@ -29,19 +43,66 @@ table Format | width: Size {
   f32le      | 4
 }
 
-data Voice { hour: Hour, offset: Offset, samples: List<u8> }
-data Model { width: Size, voices: Map<Text, Voice> = Map(), room: List<Hour?> }
+data Voice { hour: Hour, offset: Offset, samples: List<u8>, is_sub: Bool }
 
-fn azimuths(room: [Hour?]) -> List<Int?> { room.map(output => output.map(hour => 30 * hour)) }
+// Each pin is a channel's name and a speaker's.
+data Model {
+  width: Size,
+  voices: Map<Text, Voice> = Map(),
+  room: List<Box?>,
+  pins: List<(Text, Text)> = [],
+}
 
-// The least total for these directions, found by trying every free speaker for each.
-fn least_total(hours: [Hour], free: [Hour?]) -> Int? {
-  hour = hours.first() else return 0
+fn Box.name(self) -> Text { "at {@hour}" }
+
+fn kind_name(is_sub: Bool) -> Text {
+  if is_sub { "sub" } else { "main" }
+}
+
+fn room_json(room: [Box?]) -> Text {
+  hall_json(room.map(output => output.map(box => {
+    Seat { name: box.name(), azimuth: 30 * box.hour, kind: kind_name(box.is_sub) }
+  })))
+}
+
+// The channel of the first pin that's bad or broken.
+fn Model.first_fault(self, pins: [(Text, Text)]) -> Text? {
+  var channels = Set<Text>(), speakers = Set<Text>()
+  for (channel, speaker) in pins {
+    named = @room.filter_map(output => output).filter(box => box.name() == speaker)
+    if not @voices.has(channel)
+        or named.size != 1
+        or channels.has(channel)
+        or speakers.has(speaker) {
+      return channel
+    }
+
+    channels.add(channel)
+    speakers.add(speaker)
+  }
+
+  none
+}
+
+fn Model.allows(self, name: Text, box: Box) -> Bool {
+  for (channel, speaker) in @pins {
+    if channel == name { return speaker == box.name() }
+  }
+
+  @voices.get(name)?.is_sub == box.is_sub
+}
+
+// The least total for these channels, found by trying every speaker that's left and allowed for
+// each.
+fn Model.least_total(self, names: [Text], free: [Box?]) -> Int? {
+  name = names.first() else return 0
+  voice = @voices.get(name) else panic("it's in the piece")
   var totals = List<Int>()
   for output, speaker in free {
-    change = degrees_between(hour, speaker else continue)
-    rest = least_total(hours[1..], free[..output] + free[output + 1..]) else continue
-    totals.push(change + rest)
+    box = speaker else continue
+    if not @allows(name, box) { continue }
+    rest = @least_total(names[1..], free[..output] + free[output + 1..]) else continue
+    totals.push(degrees_between(voice.hour, box.hour) + rest)
   }
 
   totals.min()
@@ -51,15 +112,18 @@ fn least_total(hours: [Hour], free: [Hour?]) -> Int? {
 fn Model.check_plan(self, plan: Reply, least: Int) -> List<Voice?> {
   var played = List<Voice?>(), waiting = copy @voices, total = 0
   for output, speaker in @room {
+    is_pinned = speaker is some(box) and @pins.any(pin => pin.1 == box.name())
+    expect plan.json_at("outputs.{output}.pinned") == "{is_pinned}"
     if plan.json_at("outputs.{output}.channel") == "null" {
       played.push(none)
       continue
     }
 
-    voice = waiting.swap_remove(plan.text_at("outputs.{output}.channel"))
-      else panic("a channel is played twice, or isn't in the piece")
-    change = degrees_between(voice.hour, speaker else panic("a bare output plays a channel"))
-    expect plan.int_at("outputs.{output}.change") == change
+    name = plan.text_at("outputs.{output}.channel")
+    voice = waiting.swap_remove(name) else panic("a channel is played twice, or isn't in the piece")
+    box = speaker else panic("a bare output plays a channel")
+    change = degrees_between(voice.hour, box.hour)
+    expect @allows(name, box) and plan.int_at("outputs.{output}.change") == change
     total += change
     played.push(voice)
   }
@@ -86,10 +150,17 @@ fn Model.interleave(self, played: [Voice?]) -> List<u8> {
 
 // Returns the raw file's address and bytes, unless the piece is rightly refused.
 fn Model.check_files(self, member: TestClient, plan: Reply) -> (Text, List<u8>)? {
-  least = least_total(@voices.values().map(voice => voice.hour), @room)
-  if @voices.is_empty() or least is none {
+  (broken, least) = (@first_fault(@pins), @least_total(@voices.keys(), @room))
+  if @voices.is_empty() or broken is not none or least is none {
     expect plan.status() == 409
-    expect plan.text_at("error") == if least is none { "unsuitable_venue" } else { "no_channels" }
+    if @voices.is_empty() {
+      expect plan.text_at("error") == "no_channels"
+    } else if broken is some(channel) {
+      expect plan.text_at("error") == "broken_pin" and plan.text_at("channel") == channel
+    } else {
+      expect plan.text_at("error") == "unsuitable_venue"
+    }
+
     return none
   }
 
@@ -105,38 +176,92 @@ fn Model.check_files(self, member: TestClient, plan: Reply) -> (Text, List<u8>)?
   (path, bytes)
 }
 
+// A few drawn edits seldom build up a piece, or pins that work. So each run begins with a whole
+// piece of mains, which is played in two rooms. Then it gets its subs, a room that has both kinds
+// and no shared name, and two pins.
+fn opening(ring: [Hour; 5], quartet: [Recording; 4], first_pin: Wish) -> List<Action> {
+  mains = Name.all.map(name => Action.put(name, Recording { ..quartet[Int(name)], is_sub: false }))
+  subs = Name.all
+    .filter(name => quartet[Int(name)].is_sub)
+    .map(name => Action.put(name, quartet[Int(name)]))
+  var plain_room: [Box?; 6] = [none; 6], mixed_room: [Box?; 6] = [none; 6]
+  for output, hour in ring { plain_room[output] = Box { hour } }
+  for output in 0..6 {
+    mixed_room[output] = Box { hour: (ring[0] + 5 * output) % 12, is_sub: output <= subs.size }
+  }
+
+  second_pin = Wish { name: Name.all[(Int(first_pin.name) + 1) % 4], output: 5 - first_pin.output }
+  mains
+    + [Action.rewire(plain_room, last: 4), :crash]
+    + subs
+    + [Action.rewire(mixed_room, last: 5), :pin([first_pin]), :pin([first_pin, second_pin])]
+}
+
 test "arrangements and files agree with a plain model, and no address changes its bytes" (
   format: Format,
   ring: [Hour; 5],
   quartet: [Recording; 4],
+  first_pin: Wish,
   edits: Actions,
 ) {
   set_time_limit(120s)
 
-  // A few drawn edits seldom build up a piece, so each run begins with a whole one, which is played
-  // in two rooms.
-  room: Room = [2, none, 10, 6, none, 0]
-  opening = Name.all.map(name => Action.put(name, quartet[Int(name)]))
-  actions = opening + [Action.rewire(ring.map(hour => some(hour))), :crash] + edits
+  room: List<Box?> = [
+    Box { hour: 2 },
+    none,
+    Box { hour: 10 },
+    Box { hour: 6 },
+    none,
+    Box { hour: 0 },
+  ]
+  actions = opening(ring, quartet, first_pin) + edits
   with_server(() => {
     ann = sign_up("ann")
-    (piece, venue) = (add_piece(ann, format.name), add_venue(ann, azimuths(room)))
+    (piece, venue) =
+      (add_piece(ann, format.name), ann.post("/venues", room_json(room)).text_at("id"))
+    pins_path = "/pieces/{piece}/venues/{venue}/pins"
     var model = Model { width: format.width, room }
     var served = Map<Text, List<u8>>(), current: Text? = none
     for step, action in actions {
       match action {
-        :put(name, Recording { hour, offset, sample_count }) => {
+        :put(name, Recording { hour, offset, sample_count, is_sub }) => {
           samples = noise(u64(step), sample_count * format.width)
-          expect upload(ann, piece, name.name, 30 * hour, offset, samples).status() < 300
-          model.voices[name.name] = Voice { hour, offset, samples }
+          query = "azimuth={30 * hour}&offset={offset}&kind={kind_name(is_sub)}"
+          expect ann.call_with_bytes("PUT", "/pieces/{piece}/channels/{name.name}?{query}", samples)
+              .status()
+            < 300
+          model.voices[name.name] = Voice { hour, offset, samples, is_sub }
         }
         :remove(name) => {
           status = if model.voices.swap_remove(name.name) is none { 404 } else { 204 }
           expect ann.delete("/pieces/{piece}/channels/{name.name}").status() == status
         }
-        :rewire(outputs) => {
-          expect ann.put("/venues/{venue}", venue_json("Hall", azimuths(outputs))).status() == 200
-          model.room = outputs
+        :rewire(outputs, last) => {
+          model.room = copy outputs[..last + 1]
+          expect ann.put("/venues/{venue}", room_json(model.room)).status() == 200
+        }
+        :pin(wanted) => {
+          pins: List<(Text, Text)> = wanted.map(wish => {
+            speaker = if model.room.get(wish.output) is some(some(box)) {
+              box.name()
+            } else {
+              "nowhere"
+            }
+
+            (copy wish.name.name, speaker)
+          })
+
+          reply = ann.put(pins_path, pins_json(pins))
+          if model.first_fault(pins) is some(channel) {
+            expect reply.status() == 400 and reply.text_at("channel") == channel
+          } else {
+            expect reply.status() == 200
+            model.pins = pins
+          }
+        }
+        :unpin => {
+          expect ann.delete(pins_path).status() == 204
+          model.pins = []
         }
         :crash => {
           kill()
@@ -144,6 +269,7 @@ test "arrangements and files agree with a plain model, and no address changes it
         }
       }
 
+      expect ann.get(pins_path).body == pins_json(model.pins)
       file = model.check_files(ann, ann.get("/pieces/{piece}/venues/{venue}"))
 
       // A restart breaks every tie the same way.
