@@ -1,5 +1,5 @@
 #!/usr/bin/env python3
-"""Starts the built server on data from before there were kinds and pins.
+"""Starts the built server on data from before there were kinds and pins, and then pins the most it can.
 
 The build of commit fe1e083 wrote data/before_kinds.tar.gz, and gave the addresses and bytes below.
 It has one member, her piece and her venue. Two of the channels face the same way, to make a tie.
@@ -9,6 +9,7 @@ import json
 import os
 import subprocess
 import tarfile
+from urllib.parse import quote
 
 PIECE = "0664a40dbeacf0530f2fa04d43da76d9"
 VENUE = "0664a40dbf02e0affd43505cd64a6f40"
@@ -38,6 +39,31 @@ def check_older_data():
     plan = call("GET", f"/pieces/{PIECE}/venues/{VENUE}")
     assert (plan["raw"]["path"], plan["wav"]["path"]) == (RAW, WAV)
     assert call("GET", RAW) == SAMPLES and call("GET", WAV)[80:] == SAMPLES
+    assert not any(output["pinned"] for output in plan["outputs"])
+    assert call("GET", f"/pieces/{PIECE}/venues/{VENUE}/pins") == {"pins": []}
+
+
+def long_name(number):
+    """Each character is sent as 12 bytes of JSON, and names only differ in the last."""
+    return "\N{VIOLIN}" * 99 + chr(0x20000 + number)
+
+
+def check_most_pins():
+    piece = call("POST", "/pieces", {"title": "Swarm", "sample_rate": 48000, "sample_format": "s16le"})["id"]
+    speakers = [{"name": long_name(n), "azimuth": n / 4, "kind": ["main", "sub"][n % 2]} for n in range(1024)]
+    venue = call("POST", "/venues", {"name": long_name(0), "outputs": speakers})["id"]
+    pins, names, frame = [], [None] * 1024, [bytes(2)] * 1024
+    for channel in range(256):
+        output = (1023 - 397 * channel) % 1024
+        names[output], frame[output] = long_name(channel), bytes([channel, 1])
+        call("PUT", f"/pieces/{piece}/channels/{quote(names[output])}?azimuth=0&offset=0", frame[output])
+        pins.append({"channel": names[output], "speaker": long_name(output)})
+
+    path = f"/pieces/{piece}/venues/{venue}"
+    assert call("PUT", f"{path}/pins", {"pins": pins}) == call("GET", f"{path}/pins") == {"pins": pins}
+    plan = call("GET", path)
+    assert [(each["channel"], each["pinned"]) for each in plan["outputs"]] == [(n, n is not None) for n in names]
+    assert call("GET", plan["raw"]["path"]) == b"".join(frame)
 
 
 with tarfile.open(os.path.join(os.path.dirname(__file__), "data/before_kinds.tar.gz")) as older:
@@ -49,6 +75,7 @@ try:
     token = call("POST", "/login", {"name": "ann", "password": "ann password"})["token"]
     headers["authorization"] = f"Bearer {token}"
     check_older_data()
+    check_most_pins()
 finally:
     server.kill()
     server.wait()
