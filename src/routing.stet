@@ -38,7 +38,9 @@ pub fn route(intended: [Place], outputs: [Place?]) -> List<Size?>? {
 
   claim if result is some(played) { is_even(intended, outputs, played) }
 
-  if intended.any(channel => shortage(channel.group, intended, outputs) is not none) { return none }
+  var groups = List<Group>()
+  for channel in intended { groups.push_unique(channel.group) }
+  if groups.any(group => shortage(group, intended, outputs) is not none) { return none }
 
   var wired = List<Size>(), speakers = List<Place>()
   for output, wiring in outputs {
@@ -170,12 +172,13 @@ fn changes_of_direction(intended: [Place], speakers: [Place]) -> Costs {
   points = speakers.map(speaker => speaker.direction.point())
   intended.map(channel => {
     from = channel.direction.point()
-    List.filled_by(speakers.size, speaker => {
-      if speakers[speaker].group == channel.group {
-        from.angle_to(points[speaker])
-      } else {
-        out_of_group
-      }
-    })
+
+    // Every angle is measured, since a loop with no branch is several times faster.
+    var row = points.map(to => from.angle_to(to))
+    for speaker, place in speakers {
+      if place.group != channel.group { row[speaker] = out_of_group }
+    }
+
+    row
   })
 }
