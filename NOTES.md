@@ -43,7 +43,8 @@ There are none.
 - A `DELETE` of pins gets 404 only if the venue doesn't exist. Its technician gets 204 whatever the
   piece, and anyone else 403.
 - Pins follow names, and outlast restarts, withdrawing and replacing a channel. A broken pin stays in
-  the list, and works again once its names do. Pins go with their piece or their venue.
+  the list, and works again once its names do. Pins go with their piece or their venue. Past
+  1,000 lists of them, the rest are removed in the background, and nobody can read them meanwhile.
 - An arrangement, or its file's address, is refused with `no_channels`, then `broken_pin`, then
   `unsuitable_venue`.
 - The last edit wins. A `PUT` ignores `If-Match` and `If-None-Match`.

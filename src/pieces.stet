@@ -98,7 +98,7 @@ fn show(caller: SignedIn<Text>, request: Request, id: Str) -> PieceResponse {
 fn delete(caller: SignedIn<Text>, request: Request, id: Str) -> Response {
   database.write(request, caller, (state, tx) => {
     _ = access.own_piece(state, tx, id)
-    state.remove_piece(id)
+    state.pieces.remove(id)
     http.empty(204)
   })
 }

@@ -2,18 +2,28 @@
 import error
 import json { Json }
 import server/http { Request, Response, SignedIn }
+import server/jobs { Queue }
 import server/private_rows { Private }
 import server/verbs { Verbs }
 import ./access
 import ./pin { Pin }
 import ./refusals
-import ./state { database }
+import ./state { database, Unpinnings }
 
 pub fn add_routes(edit router: http.Router<Text>) {
   router.read("GET /pieces/:id/venues/:venue/pins", show)
   router.write("DELETE /pieces/:id/venues/:venue/pins", delete)
   router.with(http.Options { max_body: 2 << 20 }, group => {
     group.write("PUT /pieces/:id/venues/:venue/pins", replace_all)
+  })
+
+  router.background(() => {
+    Unpinnings {}.run(
+      database,
+      :one_peer,
+      _ => (),
+      (state, tx, id, _) => state.remove_pins_of(edit tx, id),
+    )
   })
 }
 

@@ -1,5 +1,7 @@
 import tasks
-import server/scenarios { Reply, anonymous, kill, power_loss, start, stored_rows, wait }
+import server/scenarios {
+  Reply, anonymous, becomes_true, kill, main_host, power_loss, start, stored_rows, wait,
+}
 import ./helpers {
   Film, Seat, add_piece, hall, hall_json, pins_json, sign_up, with_server, without_kinds,
 }
@@ -269,5 +271,29 @@ test "the first broken pin is named, after no_channels and before unsuitable_ven
     film.withdraw()
     for name in ["left", "right", "centre", "lfe"] { film.remove(name) }
     expect is_refusal(film.plan(), 409, "no_channels")
+  })
+}
+
+test "a piece that's pinned in over 1,000 venues loses every pin, even on a full disk" {
+  set_time_limit(120s)
+  with_server(() => {
+    film = Film()
+    for technician in 0..6 {
+      tom = sign_up("tom{technician}")
+      for _ in 0..170 {
+        Film { ..film, tom }.in_venue(hall()).pin([("centre", "Solo")])
+      }
+    }
+
+    // The store's own file has some room left, so use that up too.
+    main_host().edit_disk(disk => { disk.free_bytes = 0 })
+    large = hall_json(List.filled_by(200, _ => hall()[0]))
+    for body in [large, hall_json(hall())] {
+      while film.tom.post("/venues", body).status() == 201 {}
+    }
+
+    expect film.tom.post("/venues", large).status() == 507
+    expect end(film, :piece).status() == 204
+    expect becomes_true(1m, () => stored_rows("pins").is_empty())
   })
 }

@@ -12,6 +12,7 @@ import ./venue { Venue }
 const max_bytes_per_member = 256 << 30
 const max_pieces_per_member = 1_000
 const max_venues_per_member = 200
+const pin_lists_per_change = 1_000
 
 // Every member may see every venue, so these rows aren't private.
 pub data VenueRow { technician: Text, venue: Venue }
@@ -40,10 +41,13 @@ pub PieceIndexes is store.Indexes<Text, Private<Piece>> {
   }
 }
 
-pub data PinIndexes { piece: store.Index<Text> }
+pub data PinIndexes { venue_or_piece: store.Index<Text> }
 
 pub PinIndexes is store.Indexes<(Text, Text), Private<List<Pin>>> {
-  fn add_keys(edit self, key: (Text, Text), _stored: Private<List<Pin>>) { @piece.add(key.1) }
+  fn add_keys(edit self, key: (Text, Text), _stored: Private<List<Pin>>) {
+    @venue_or_piece.add(key.0)
+    @venue_or_piece.add(key.1)
+  }
 }
 
 pub data UploadIndexes { deadline: store.Due }
@@ -59,6 +63,11 @@ pub Removals is jobs.Queue {
   name = "removals"
   max_backlog_from_jobs = system.no_limit  // Each job stands for a file, so they can't multiply.
 }
+
+// The ids of deleted venues and pieces that had more pins than one change can remove.
+pub data Unpinnings {}
+
+pub Unpinnings is jobs.Queue { name = "unpinnings" }
 
 pub type State {
   // A piece's owner is its composer. Handlers can only look inside one through access.stet.
@@ -83,26 +92,29 @@ pub fn State.remove_more_of_member(edit self, tx: Tx) -> Bool {
   State { pieces: _, venues: _, pins: _, uploads: _ } = self
   if @pieces.all_with_key(it => it.composer, tx.user_id).limit(1).keys() is [id] {
     if @pieces.get(id)?.owner != tx.user_id { panic("pieces are indexed by their composer") }
-    @remove_piece(id)
+    @pieces.remove(id)
     return true
   }
 
   [id] = @venues.all_with_key(it => it.technician, tx.user_id).limit(1).keys() else return false
   if @venues.get(id)?.technician != tx.user_id { panic("venues are indexed by their technician") }
-  @remove_venue(id)
+  @venues.remove(id)
   true
 }
 
-// Its pins go too, in every venue.
-pub fn State.remove_piece(edit self, id: Str) {
-  @pieces.remove(id)
-  for key in @pins.all_with_key(it => it.piece, id).keys() { @pins.remove(key) }
-}
+// Removes the pins of a venue or a piece that has been deleted. Every other writer waits for a
+// change, so this leaves a job if there are many. Nobody can read them meanwhile.
+pub fn State.remove_pins_of(edit self, edit tx: Tx, id: Str) {
+  keys = @pins.all_with_key(it => it.venue_or_piece, id).limit(pin_lists_per_change).keys()
+  for key in keys {
+    if @venues.has(key.0) and @pieces.has(key.1) { panic("their venue or their piece is gone") }
+    @pins.remove(key)
+  }
 
-// Its pins go too, for every piece.
-pub fn State.remove_venue(edit self, id: Str) {
-  @venues.remove(id)
-  for key in @pins.all().under(id).keys() { @pins.remove(key) }
+  if keys.size == pin_lists_per_change {
+    tx.allow_when_full()
+    Unpinnings {}.add(edit tx, id, id)
+  }
 }
 
 pub fn too_late() -> error.Error {
@@ -135,9 +147,16 @@ pub State is saved_state.Stored {
   keeps_jobs = true
 
   // Whichever route replaces or deletes a channel, its file is removed once that has been saved.
+  // And whichever deletes a piece or a venue, its pins go too.
   fn add_to_change(before: State, edit after: State, edit tx: Tx) {
-    var file_ids = List<Text>()
-    _ = after.pieces.all_changes(before.pieces, (_, old_row, _) => {
+    var file_ids = List<Text>(), deleted_ids = List<Text>()
+    _ = after.venues.all_changes(before.venues, (id, _, new_row) => {
+      if new_row is none { deleted_ids.push(id) }
+      true
+    })
+
+    _ = after.pieces.all_changes(before.pieces, (id, old_row, new_row) => {
+      if new_row is none { deleted_ids.push(id) }
       if old_row?.read(private_rows.read_as(tx.user_id)) is some(piece) {
         for _, channel in piece.channels { file_ids.push(channel.file.id) }
       }
@@ -146,6 +165,7 @@ pub State is saved_state.Stored {
     })
 
     for file_id in file_ids { after.remove_if_unused(edit tx, file_id) }
+    for id in deleted_ids { after.remove_pins_of(edit tx, id) }
   }
 
   // This runs after every change, whichever route made it. If a rule is broken, nothing is saved.
@@ -201,27 +221,15 @@ pub State is saved_state.Stored {
       message: "You have too many venues.",
     )
 
-    // A composer who deletes a piece also deletes its pins. The next rule lets nobody add any.
-    only_own_pins = pins.all_changes(before.pins, (key, _, _) => {
-      before.venues.get(key.0)?.technician == tx.user_id or not pieces.has(key.1)
+    only_own_pins = pins.all_changes(before.pins, (key, _, new_row) => {
+      is_left_over = not venues.has(key.0) or not pieces.has(key.1)
+      if is_left_over { new_row is none } else { venues.get(key.0)?.technician == tx.user_id }
     })
 
-    kept_only_own_pins =
-      tx.keeps_rule("only its technician can change a venue's pins", only_own_pins)
+    kept_only_own_pins = tx.keeps_rule(
+      "only its technician can change a venue's pins, until the venue or the piece is deleted",
+      only_own_pins,
+    )
     proved require kept_only_own_pins
-
-    no_stray_pins = pins.all_changes(before.pins, (key, _, new_row) => {
-      new_row is none or (venues.has(key.0) and pieces.has(key.1))
-    })
-      and pieces.all_changes(
-        before.pieces,
-        (id, _, _) => pieces.has(id) or pins.count_by(it => it.piece, id) == 0,
-      )
-      and venues.all_changes(
-        before.venues,
-        (id, _, _) => venues.has(id) or pins.count_under(id) == 0,
-      )
-    kept_no_stray_pins = tx.keeps_rule("pins go with their piece or venue", no_stray_pins)
-    proved require kept_no_stray_pins
   }
 }

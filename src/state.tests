@@ -48,11 +48,11 @@ test "a published piece can only be withdrawn or deleted" {
   expect is_allowed("ann", state => state.pieces.put("draft", faster))
   expect not is_allowed("ann", state => state.pieces.put("premiere", faster))
   expect is_allowed("ann", state => put_piece(edit state, "premiere", "ann"))
-  expect is_allowed("ann", state => state.remove_piece("premiere"))
+  expect is_allowed("ann", state => state.pieces.remove("premiere"))
 }
 
 test "a change touches at most one piece" {
-  expect not is_allowed("ann", state => for id in ["draft", "premiere"] { state.remove_piece(id) })
+  expect not is_allowed("ann", state => for id in ["draft", "premiere"] { state.pieces.remove(id) })
   expect not is_allowed("ann", state => {
     put_samples(edit state, 2)
     put_piece(edit state, "premiere", "ann")
@@ -84,8 +84,8 @@ test "a member has at most 256 GiB of samples" {
 }
 
 test "only its technician can change a venue" {
-  expect is_allowed("ann", state => state.remove_venue("hall"))
-  expect not is_allowed("bo", state => state.remove_venue("hall"))
+  expect is_allowed("ann", state => state.venues.remove("hall"))
+  expect not is_allowed("bo", state => state.venues.remove("hall"))
   expect not is_allowed("bo", state => put_venue(edit state, "hall", "bo"))
   expect not is_allowed("bo", state => put_venue(edit state, "cellar", "ann"))
 }
@@ -103,10 +103,10 @@ test "only its technician can change a venue's pins" {
   expect not is_allowed("bo", state => put_pins(edit state, "hall", "premiere", "bo"))
 }
 
-test "pins go with their piece or venue" {
-  expect not is_allowed("ann", state => state.pieces.remove("premiere"))
-  expect not is_allowed("ann", state => state.venues.remove("hall"))
-  expect not is_allowed(each("ann", "bo"), state => put_pins(edit state, "hall", "nothing", "ann"))
+test "nobody can add pins for a piece or a venue that's gone" {
+  member = each("ann", "bo")
+  expect not is_allowed(member, state => put_pins(edit state, "hall", "nothing", member))
+  expect not is_allowed(member, state => put_pins(edit state, "nowhere", "draft", member))
 }
 
 test "what a removed member owned is deleted, and nothing else is" {
@@ -116,17 +116,12 @@ test "what a removed member owned is deleted, and nothing else is" {
     put_venue(edit state, id, member)
   }
 
-  for venue in ["ann", "bo"] {
-    for piece in ["ann", "bo"] { put_pins(edit state, venue, piece, venue) }
-  }
-
   tx = saved_state.fake_tx("ann", Moment.epoch())
   for has_more in [true, true, true, true, false] {
     expect state.remove_more_of_member(tx) == has_more
   }
 
   expect state.pieces.all().keys() == ["bo"] and state.venues.all().keys() == ["bo"]
-  expect state.pins.all().keys() == [("bo", "bo")]
 }
 
 test "an upload that has been abandoned can't be finished" {

@@ -55,7 +55,7 @@ fn rewire(caller: SignedIn<Text>, request: Request, id: Str, venue: Venue) -> Re
 fn delete(caller: SignedIn<Text>, request: Request, id: Str) -> Response {
   database.write(request, caller, (state, tx) => {
     access.check_owns_venue(state, tx, id)
-    state.remove_venue(id)
+    state.venues.remove(id)
     http.empty(204)
   })
 }
