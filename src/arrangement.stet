@@ -1,4 +1,6 @@
 // A piece as it's played in one venue. It's worked out for each request, and never stored.
+part proofs/arrangement
+
 import error { Sentence }
 import ./assignment
 import ./direction { Direction }
@@ -6,7 +8,7 @@ import ./kind { Kind }
 import ./piece { Channel, Piece }
 import ./pin { Pin }
 import ./refusals
-import ./routing { Group, Place, Shortage }
+import ./routing { Group, Place, Shortage, has_room }
 import ./venue { Speaker, Venue }
 
 // A channel on its speaker. `change` is the angle between their directions.
@@ -153,6 +155,15 @@ pub fn arrange(piece: Piece, venue: Venue, pins: [Pin]) -> Arrangement {
   channels = piece.channels.entry_list()
   intended = channels.map(entry => channel_place(entry.key, entry.value, pins))
   outputs = venue.outputs.map(output => output.map(speaker => speaker_place(speaker, pins)))
+  prove are_places(intended, outputs, piece, venue, pins)
+  proof kind_has_room(:main, intended, outputs, piece, venue, pins)
+  proof kind_has_room(:sub, intended, outputs, piece, venue, pins)
+  prove every channel, place in intended {
+    if place.group is :pin(_) { has_room(place.group, intended, outputs) }
+  } by {
+    pin_has_room(channel, intended, outputs, piece, venue, pins)
+  }
+
   played = routing.route(intended, outputs) else fail unsuitable(intended, outputs)
 
   parts = List.filled_by(played.size, output => {
@@ -174,6 +185,15 @@ pub fn arrange(piece: Piece, venue: Venue, pins: [Pin]) -> Arrangement {
 
   prove parts.map(part => Int(part?.change else 0))
     == routing.changes_played(intended, outputs, played)
+  prove every choice: List<Size> {
+    if is_choice(choice, piece, venue, pins) {
+      routing.is_choice(choice, intended, outputs)
+        and routing.total_chosen(intended, outputs, choice) == total_change(choice, piece, venue)
+    }
+  } by {
+    choice_keeps_groups(choice, intended, outputs, piece, venue, pins)
+  }
+
   Arrangement { piece, venue, parts }
 }
 

@@ -20,10 +20,8 @@ const out_of_group = u32.max_value()
 // each channel's place, and `outputs` has that of each output's speaker, if it has one.
 pub fn route(intended: [Place], outputs: [Place?]) -> List<Size?>? {
   // A venue is unsuitable exactly when some group has fewer speakers than channels.
-  claim (result is none) == any channel in intended {
-    outputs.count(output => output?.group == channel.group)
-      < intended.count(other => other.group == channel.group)
-  }
+  claim (result is none)
+    == any channel in intended { not has_room(channel.group, intended, outputs) }
 
   claim if result is some(played) { plays_each_once(played, intended, outputs) }
 
@@ -38,9 +36,9 @@ pub fn route(intended: [Place], outputs: [Place?]) -> List<Size?>? {
 
   claim if result is some(played) { is_even(intended, outputs, played) }
 
-  var groups = List<Group>()
-  for channel in intended { groups.push_unique(channel.group) }
-  if groups.any(group => shortage(group, intended, outputs) is not none) { return none }
+  if groups_of(intended).any(group => shortage(group, intended, outputs) is not none) {
+    return none
+  }
 
   var wired = List<Size>(), speakers = List<Place>()
   for output, wiring in outputs {
@@ -79,6 +77,16 @@ pub fn route(intended: [Place], outputs: [Place?]) -> List<Size?>? {
     played[wired[speaker]] = channel
   }
 
+  prove every a, on_a in played {
+    every b, on_b in played {
+      if (on_a, on_b) is (some(first), some(second)) and suits(intended, outputs, first, b) {
+        change_on(intended, outputs, first, b) == cost_of(costs, first, chosen[second])
+          and change_on(intended, outputs, second, a) == cost_of(costs, second, chosen[first])
+          and change_on(intended, outputs, first, a) == cost_of(costs, first, chosen[first])
+      }
+    }
+  }
+
   prove every choice: List<Size> {
     if is_choice(choice, intended, outputs) {
       total_cost(costs, chosen) <= total_chosen(intended, outputs, choice)
@@ -90,10 +98,28 @@ pub fn route(intended: [Place], outputs: [Place?]) -> List<Size?>? {
   played
 }
 
+fn groups_of(places: [Place]) -> List<Group> {
+  claim every place in places { result.has(place.group) }
+  claim every group in result {
+    any place in places { place.group == group }
+  }
+
+  var groups = List<Group>()
+  for place in places { groups.push_unique(place.group) }
+  groups
+}
+
+pub spec fn has_room(group: Group, intended: [Place], outputs: [Place?]) -> Bool {
+  intended.count(channel => channel.group == group)
+    <= outputs.count(output => output?.group == group)
+}
+
 pub data Shortage { needed: Size, free: Size }
 
 // Returns none if this group has a speaker for each of its channels.
 pub fn shortage(group: Group, intended: [Place], outputs: [Place?]) -> Shortage? {
+  claim (result is none) == has_room(group, intended, outputs)
+
   needed = intended.count(channel => channel.group == group)
   free = outputs.count(output => output?.group == group)
   if free < needed { Shortage { needed, free } } else { none }

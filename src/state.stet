@@ -105,6 +105,12 @@ pub fn State.remove_more_of_member(edit self, tx: Tx) -> Bool {
 // Removes the pins of a venue or a piece that has been deleted. Every other writer waits for a
 // change, so this leaves a job if there are many. Nobody can read them meanwhile.
 pub fn State.remove_pins_of(edit self, edit tx: Tx, id: Str) {
+  claim identical(self, State { ..old self, pins: @pins })
+  claim every key: (Text, Text) {
+    identical(@pins.row(key), (old self).pins.row(key))
+      or (@pins.row(key) is none and (@venues.row(key.0) is none or @pieces.row(key.1) is none))
+  }
+
   keys = @pins.all_with_key(it => it.venue_or_piece, id).limit(pin_lists_per_change).keys()
   for key in keys {
     if @venues.has(key.0) and @pieces.has(key.1) { panic("their venue or their piece is gone") }
