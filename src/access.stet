@@ -69,6 +69,16 @@ pub fn visible_booking(state: State, caller: SignedIn<Text>, id: Str, venue_id: 
       and may_see(caller.id, stored)
       and state.venues.has(venue_id))
   claim if succeeds { is_stored_at(result.piece, state, id) }
+  claim if succeeds {
+    identical(state.venues.get(venue_id)?.venue, some(result.venue))
+  }
+
+  claim if succeeds {
+    match state.pins.get((venue_id, id)) {
+      some(stored) => stored.read(private_rows.read_as(stored.owner)) == some(result.pins)
+      none => result.pins.is_empty()
+    }
+  }
 
   piece = visible_piece(state, caller, id)
   venue = error.found(state.venues.get(venue_id)).venue

@@ -6,11 +6,12 @@ import server/private_rows { Private }
 import server/saved_state { Tx }
 import ./access
 import ./piece { Piece }
+import ./pin { Pin }
 import ./state { State }
 
-type Outcome = found(Piece) | refused(error.Error)
+type Outcome<T> = found(T) | refused(error.Error)
 
-fn outcome_of(find: fn() -> Piece fails error.Error) -> Outcome {
+fn outcome_of<T: Owned>(find: fn() -> T fails error.Error) -> Outcome<T> {
   :found(find() catch refusal { return :refused(refusal) })
 }
 
@@ -43,4 +44,29 @@ pub fn draft_is_hidden(
   proof_only(
     identical(read_without, read_with) and identical(change_without, change_with) and not is_listed
   )
+}
+
+// The same goes for asking for pins or an arrangement, even if the draft has pins in that venue.
+pub fn pins_are_hidden(
+  edit state: State,
+  caller: SignedIn<Text>,
+  asked_id: Str,
+  venue_id: Text,
+  draft_id: Text,
+  composer: Str,
+  draft: Piece,
+  pins: Private<List<Pin>>,
+) -> ProofOnly<Bool> fails nothing {
+  claim result
+
+  if draft.is_published or composer == caller.id { return proof_only(true) }
+
+  state.pieces.remove(draft_id)
+  state.pins.remove((venue_id, draft_id))
+  without = outcome_of(() => access.visible_booking(state, caller, asked_id, venue_id))
+
+  state.pieces.put(draft_id, Private(composer, draft))
+  state.pins.put((venue_id, draft_id), pins)
+  with_draft = outcome_of(() => access.visible_booking(state, caller, asked_id, venue_id))
+  proof_only(identical(without, with_draft))
 }
