@@ -158,6 +158,7 @@ fn Market.even_out(edit self, costs: Costs) {
   while has_swapped {
     has_swapped = false
     for b in 0..@speakers.size {
+      // A pass that swaps nothing has found every pair even.
       invariant has_swapped or is_even(costs, @speakers, b)
 
       for a in 0..b {

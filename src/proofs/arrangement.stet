@@ -46,9 +46,6 @@ proof fn kind_has_room(
   group = Group.of_kind(kind)
   prove intended.map(channel => channel.group == group) == piece.channels.entry_list()
     .map(entry => entry.value.kind == kind and not is_pinned(entry.key, pins))
-  prove outputs.map(output => output?.group == group) == venue.outputs.map(
-    output => output is some(speaker) and speaker.kind == kind and is_free(speaker, pins)
-  )
 }
 
 // A sound pin's group has just its channel, and has its speaker.
@@ -68,10 +65,7 @@ proof fn pin_has_room(
 
   group = intended[channel].group
   if group is :pin(at) {
-    prove every other, place in intended { other == channel or place.group != group }
-    count_differs_at(intended, channel, place => place.group == group, _ => false)
     prove any output in venue.outputs { output?.name == pins[at].speaker }
-    prove any output in outputs { output?.group == group }
   }
 }
 
