@@ -1,7 +1,8 @@
 # Notes
 
 ## Open questions about the spec
-There are none.
+- Should pins have a quota? The ticket gives none, so there is none. A technician can keep a list of
+  up to about 200 KB for each piece in each of their venues, and the store holds them in memory.
 
 ## Rules that must always hold
 1. My samples reach the loudspeaker exactly as I uploaded them, and everything else is silence.

@@ -4,6 +4,8 @@ Composers upload a piece as one file of raw samples for each loudspeaker, with i
 starting offset. Technicians register a venue's speakers in output order. The server gives each
 channel its own speaker, with the least total change of direction, and serves the result as one
 interleaved file, raw or WAV. Any byte range is assembled on request, and no combined copy is stored.
+Subwoofers are kept for the channels that are meant for them, and a technician can pin any channel to
+a speaker.
 
 ## Running it
 
@@ -35,6 +37,31 @@ api $raw | tr '\0' .             # ....L1R1..L2R2....
 api $raw -r 6-11 | tr '\0' .     # R1..L2
 ```
 
+## Subwoofers and pins
+A channel and a speaker each have a `kind`, which is `main` unless it's given as `sub`. A channel only
+plays on a speaker of its own kind, unless the venue's technician pins it to another. This goes on
+from above. It adds a subwoofer and a channel for it, and then pins `left` to the speaker `R`:
+
+```sh
+api /pieces/$piece/withdraw -X POST
+printf B1B2 | api "/pieces/$piece/channels/lfe?azimuth=0&offset=0&kind=sub" -T -
+api /venues/$venue -X PUT --json '{"name": "Hall", "outputs": [{"name": "R", "azimuth": -45},
+  {"name": "Sub", "azimuth": 30, "kind": "sub"}, {"name": "L", "azimuth": 45}]}'
+play() { api $(api /pieces/$piece/venues/$venue | field '["raw"]["path"]') | tr '\0' .; }
+play                             # ..B1L1R1B2L2R2....
+
+api /pieces/$piece/venues/$venue/pins -X PUT --json '{"pins": [{"channel": "left", "speaker": "R"}]}'
+play                             # L1B1..L2B2R1....R2
+```
+
+The unpinned channels take the free speakers of their own kind, with the least total change. Pins are
+for one piece in one venue, and go by exact names. A pin is broken while its channel is gone, or its
+speaker's name isn't on exactly one output, and there's no file until that's mended or the pin is
+removed.
+
+Once this version has saved a channel, a venue or a pin, earlier ones may refuse the data. So take a
+backup before upgrading, if you might go back.
+
 ## Routes
 All but `/join`, `/login` and `/healthz` need the token that joining or logging in returns.
 
@@ -42,13 +69,14 @@ All but `/join`, `/login` and `/healthz` need the token that joining or logging 
 |-|-|
 | `POST /join`, `POST /login` | Takes `name` and `password`, and to join, `code` if the server has a `JOIN_CODE`. `POST /logout` ends the session, and `DELETE /me` the account |
 | `POST /pieces` | Starts a draft: `title`, `sample_rate`, and `sample_format` (`s16le`, `s24le`, `s32le` or `f32le`) |
-| `PUT /pieces/:id/channels/:name?azimuth=&elevation=&offset=` | Adds or replaces a draft's channel. The body is all of its samples, with no file header. `GET` returns them, and `DELETE` removes it |
+| `PUT /pieces/:id/channels/:name?azimuth=&elevation=&offset=&kind=` | Adds or replaces a draft's channel. The body is all of its samples, with no file header. `GET` returns them, and `DELETE` removes it |
 | `POST /pieces/:id/publish`, `…/withdraw` | Shows the piece to every member and fixes it, or makes it a draft again |
 | `GET /pieces/:id`, `DELETE /pieces/:id` | Shows the piece and its channels, or deletes them |
-| `POST /venues`, `PUT /venues/:id` | Takes `name`, and `outputs` in order: each a speaker's `name`, `azimuth` and `elevation`, or null to keep it silent |
+| `POST /venues`, `PUT /venues/:id` | Takes `name`, and `outputs` in order: each a speaker's `name`, `azimuth`, `elevation` and `kind`, or null to keep it silent |
 | `GET /venues/:id`, `DELETE /venues/:id` | Shows or deletes a venue |
 | `GET /pieces`, `/me/pieces`, `/venues` | Lists published pieces, your own, or venues. Takes `limit`, and the last page's `next` as `from` |
-| `GET /pieces/:id/venues/:venue` | The arrangement: each output's channel and change in degrees, and the `path` and `size` of its `raw` and `wav` files. Too few speakers is 409 `unsuitable_venue` |
+| `GET /pieces/:id/venues/:venue` | The arrangement: each output's channel, its change in degrees and whether it's `pinned`, and the `path` and `size` of its `raw` and `wav` files. A broken pin is 409 `broken_pin`, with the first one's `channel`. Too few free speakers of a kind is 409 `unsuitable_venue` |
+| `PUT /pieces/:id/venues/:venue/pins` | For the venue's technician. Replaces the piece's `pins` there, each a `channel` and a `speaker`. One that's broken, or repeats either, is 400 `bad_pin`, with its `channel`. `GET` lists them for anyone who can see the piece, and `DELETE` removes them |
 | `GET` a file's `path` | The file, or a `Range` of it. If an edit has changed its bytes, 410 `arrangement_changed`: ask for the arrangement again |
 
 Azimuth is in degrees counterclockwise from the front, so 90 is left. Elevation is in degrees up, and
@@ -93,11 +121,12 @@ vary by a third between runs.
 The proofs are about calls that return. They trust the library's sign-in, store, files and HTTP.
 
 **Proved**
-- **Arranging.** A piece is refused exactly when it has no channels, or the venue has fewer speakers
-  than it has channels. In an arrangement, each channel is as it was stored, and its change is the
-  angle to its speaker. No two channels could swap speakers so as to keep the total and lower the
-  larger change. The proofs take the angles as measured, and assume that measuring one doesn't
-  panic.
+- **Arranging.** A piece is refused exactly when it has no channels, a pin is broken, or a kind has
+  fewer free speakers than unpinned channels. In an arrangement, each channel is as it was stored,
+  its change is the angle to its speaker, and it's marked as pinned exactly if it is. No two unpinned
+  channels of one kind could swap speakers so as to keep the total and lower the larger change. The
+  proofs take the angles as measured, and assume that measuring one doesn't panic.
+- **Pins.** The check of a list finds its first bad or broken pin, and passes a list that has none.
 - **The file.** Each sample of each channel is on that channel's output, unaltered, at its offset.
   All else after the header is silence, and the samples end when the last channel does.
 - **WAV headers** give the piece's rate, sample size and kind of number, the number of outputs, and
@@ -110,12 +139,14 @@ The proofs are about calls that return. They trust the library's sign-in, store,
   each stored file still holds the whole samples that were uploaded. What a range is said to need of
   a channel has no sample that the range misses.
 - **Uploads.** The upload route adds a channel only after its file is synced, only if it's whole
-  samples, and with the direction and offset that were sent. Adding or removing one leaves the
+  samples, and with the direction, offset and kind that were sent. Adding or removing one leaves the
   others alone.
 - **Who may do what.** No route changes someone else's piece or venue, or edits a piece while it's
   published. Handlers see inside a piece only by the lookups in src/access.stet. Those give the piece
   as it's stored, always to its composer, and to others exactly when it's published. Others get the
-  same answer whether or not a draft exists.
+  same answer whether or not a draft exists. The lookup of pins gives the stored ones, and only to
+  those who may see the piece. Only a venue's technician changes its pins, except that they may be
+  removed once the venue or the piece is gone.
 - **Joining.** `POST /join` signs someone up only after the check of the join code, and no other
   route signs anyone up with a password. If there is a code, that check passes only if the request
   has exactly that. That it then does pass is only tested.
@@ -123,9 +154,10 @@ The proofs are about calls that return. They trust the library's sign-in, store,
   closed.
 
 **Checked on every call,** by a check that's proved to be enough
-- Every channel has a speaker of its own, and no other choice of the venue's speakers has a lower
-  total change. The proof carries that from the check to the arrangement and its file. That the
-  search always passes the check is only tested. If it didn't, the request would get 500.
+- Every channel has a speaker of its own: the one that it's pinned to, or else a free one of its kind.
+  No other such choice has a lower total change. The proof carries that from the check to the
+  arrangement and its file. That the search always passes the check is only tested. If it didn't, the
+  request would get 500.
 - A read of a channel returns only bytes from pages that were judged to match their checksums, even
   if those had to be made first. Making and comparing the checksums is only tested.
 
@@ -137,6 +169,10 @@ The proofs are about calls that return. They trust the library's sign-in, store,
 - The handlers' last steps: finding the piece and the venue for an address, writing the arrangement
   as JSON, reading a `Range`, and the status and headers. src/model.tests compares drawn edits on
   the whole server with a plain model.
+- That each kind's ties are broken as they would be if it were alone, and that data from before kinds
+  keeps its addresses and bytes (test/upgrade.py).
+- That the pins which are sent are the ones saved, which refusal comes first and what it says, and
+  that pins go with their piece or venue.
 - The rest of a WAV header: its chunks' names and lengths, its count of frames and its fixed fields.
   No audio player has been tried.
 - That the bytes at a file's address never change, even if an edit races with a download, and that a
