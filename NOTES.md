@@ -1,8 +1,9 @@
 # Notes
 
 ## Open questions about the spec
-- Should pins have a quota? The ticket gives none, so there is none. A technician can keep a list of
-  up to about 200 KB for each piece in each of their venues, and the store holds them in memory.
+- Should `file.raw` and `file.wav` serve a bare `Range`? The ticket doesn't mention ranges, and an edit
+  between two of them would join parts of different files, against rule 5. So a range that doesn't say
+  which file it's from gets the whole file, and `curl -C -` can only resume an arrangement's `path`.
 
 ## Rules that must always hold
 1. My samples reach the loudspeaker exactly as I uploaded them, and everything else is silence.
@@ -19,6 +20,9 @@
 9. A refused upload leaves my piece as it was, and no file behind.
 10. With a join code set, nobody becomes a member without it.
 11. Only I can change my venue's pins, and they never give away a draft.
+12. The address that I wrote down gives the file as it's arranged when I ask, or tells me why there
+    is none.
+13. The paths that I already have give the same answers as before.
 
 ## Other rules
 - With `JOIN_CODE` set, a request to join whose `code` isn't exactly that gets 403 `wrong_join_code`,
@@ -46,8 +50,14 @@
 - Pins follow names, and outlast restarts, withdrawing and replacing a channel. A broken pin stays in
   the list, and works again once its names do. Pins go with their piece or their venue. Past
   1,000 lists of them, the rest are removed in the background, and nobody can read them meanwhile.
-- An arrangement, or its file's address, is refused with `no_channels`, then `broken_pin`, then
+- Pins have no quota, since members are trusted.
+- An arrangement, or its file at any address, is refused with `no_channels`, then `broken_pin`, then
   `unsuitable_venue`.
+- `file.raw` and `file.wav` have the same `ETag` as the arrangement's `path`. They heed a `Range` only
+  if `If-Range` or `If-Match` is exactly that one tag. Otherwise even a range past the end gets the
+  whole file. Any other ending gets 404, with or without a token.
+- If a channel is replaced or deleted before a download of `file.raw` or `file.wav` has begun, the
+  answer is the file from before the edit, or whatever a new request would get.
 - The last edit wins. A `PUT` ignores `If-Match` and `If-None-Match`.
 - The file starts at offset 0, so silence before the earliest channel is kept.
 - An upload has to be one or more whole samples, and has to give its azimuth and offset. Any
