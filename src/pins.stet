@@ -69,6 +69,12 @@ fn delete(caller: SignedIn<Text>, request: Request, id: Str, venue: Str) -> Resp
   database.write(request, caller, (state, tx) => {
     access.check_owns_venue(state, tx, venue)
     state.pins.remove((venue, id))
+
+    // A change that saves nothing is quicker, which would show whether a hidden piece still had its
+    // pins. So always save one, under an id that no piece has.
+    tx.allow_when_full()
+    state.pins.put((venue, ""), Private(tx.user_id, List<Pin>()))
+    state.pins.remove((venue, ""))
     http.empty(204)
   })
 }

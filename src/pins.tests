@@ -1,6 +1,7 @@
 import tasks
 import server/scenarios {
-  Reply, anonymous, becomes_true, kill, main_host, power_loss, start, stored_rows, wait,
+  Reply, anonymous, becomes_true, kill, main_host, power_loss, set_disk_fault, start, stored_rows,
+  wait,
 }
 import ./helpers {
   Film, Seat, add_piece, hall, hall_json, pins_json, sign_up, with_server, without_kinds,
@@ -113,6 +114,26 @@ test "the pins of a withdrawn piece are hidden from the technician, who can stil
     expect is_refusal(film.ann.put(path, pins), 403, "not_yours")
     expect tom.delete(path).status() == 204 and tom.delete(missing).status() == 204
     expect film.has_pins([])
+  })
+}
+
+fn time_to_delete_pins(film: Film) -> Duration {
+  started = Clock.monotonic()
+  expect film.tom.delete(film.pins_path()).status() == 204
+  Clock.monotonic() - started
+}
+
+// A withdrawn piece keeps its pins and a deleted one doesn't, so this would tell them apart.
+test "deleting pins waits for the disk whether or not there were any" {
+  with_server(() => {
+    film = Film()
+    film.pin([("centre", "Solo")])
+    set_disk_fault(:slow(1s))
+    for piece in [film.piece, film.piece, "x".repeat(4_000)] {
+      expect time_to_delete_pins(Film { ..film, piece }).seconds() == 1
+    }
+
+    expect stored_rows("pins").is_empty()
   })
 }
 
@@ -293,6 +314,7 @@ test "a piece that's pinned in over 1,000 venues loses every pin, even on a full
     }
 
     expect film.tom.post("/venues", large).status() == 507
+    expect film.tom.delete(film.pins_path()).status() == 204
     expect end(film, :piece).status() == 204
     expect becomes_true(1m, () => stored_rows("pins").is_empty())
   })
