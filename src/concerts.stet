@@ -14,6 +14,8 @@ import ./state { database }
 pub fn add_routes(edit router: http.Router<Text>) {
   router.read("GET /pieces/:id/venues/:venue", show)
   router.stream("GET /pieces/:id/files/:name", download)
+  router.stream("GET /pieces/:id/venues/:venue/file.raw", download_raw)
+  router.stream("GET /pieces/:id/venues/:venue/file.wav", download_wav)
 }
 
 // Reads the piece, the venue and the pins as they were at one moment.
@@ -72,7 +74,7 @@ fn find_file(caller: SignedIn<Text>, request: Request, id: Str, name: Str) -> Co
 
 fn download(caller: SignedIn<Text>, edit out: http.Stream, request: Request, id: Str, name: Str) {
   file = find_file(caller, request, id, name)
-  send(file, request, edit out) catch e {
+  send(file, file.name(), :fixed, request, edit out) catch e {
     match e {
       Damaged(damaged) => damaged.report(edit out)
       error.Error(failure) => {
@@ -85,13 +87,63 @@ fn download(caller: SignedIn<Text>, edit out: http.Stream, request: Request, id:
   }
 }
 
-fn send(file: ConcertFile, request: Request, edit out: http.Stream) {
+fn download_raw(
+  caller: SignedIn<Text>,
+  edit out: http.Stream,
+  request: Request,
+  id: Str,
+  venue: Str,
+) {
+  download_current(caller, edit out, request, id, venue, :raw)
+}
+
+fn download_wav(
+  caller: SignedIn<Text>,
+  edit out: http.Stream,
+  request: Request,
+  id: Str,
+  venue: Str,
+) {
+  download_current(caller, edit out, request, id, venue, :wav)
+}
+
+// Sends the file as it's arranged now, so the bytes at this address change with an edit.
+fn download_current(
+  caller: SignedIn<Text>,
+  edit out: http.Stream,
+  request: Request,
+  id: Str,
+  venue: Str,
+  container: Container,
+) {
+  arranged = find_arrangement(caller, request, id, venue)
+  file = ConcertFile(arranged, container)
+  send(file, file.name(), :current, request, edit out) catch Damaged(damaged) {
+    damaged.report(edit out)
+  }
+}
+
+// Whether an address always has the same bytes, or those of the current arrangement.
+type Address = fixed | current
+
+// At a current address, an edit could come between two ranges, which would join into a mix of
+// files.
+fn choose_answer(
+  request: Request,
+  version: http.Version,
+  address: Address,
+) -> http.ConditionalResult {
+  answer = request.check_preconditions(version)
+  if address is :current and answer is :partial(_, _) | :unsatisfiable { :full } else { answer }
+}
+
+fn send(file: ConcertFile, name: Str, address: Address, request: Request, edit out: http.Stream) {
   size = file.size()
   version = http.Version { tag: file.fingerprint(), size }
-  head = http.user_file_download(file.container.media_type, file.name(), [])
+  head = http.user_file_download(file.container.media_type, name, [])
     .header("etag", version.etag())
     .header("accept-ranges", "bytes")
-  match request.check_preconditions(version) {
+  match choose_answer(request, version, address) {
     :full => out.send_with(head, to => {
       to.set_length(size)
       _ = file.write(Span { from: 0, upto: size }, edit to)

@@ -6,7 +6,7 @@ import server/scenarios {
   set_disk_fault, start, wait, write_file,
 }
 import ./helpers {
-  add_piece, add_venue, checksums_path, file_path, get_range, has_body, has_files_for, noise,
+  Film, add_piece, add_venue, checksums_path, file_path, get_range, has_body, has_files_for, noise,
   samples_path, sign_up, upload, with_server,
 }
 
@@ -49,6 +49,19 @@ test "a damaged channel isn't sent in any form, until it's uploaded again" {
 
     expect upload(ann, piece, "x", 0, 0, "L1L2L3L4").status() == 200
     expect has_body(ann.get(raw), 200, "L1L2L3L4")
+  })
+}
+
+test "the current file names a damaged channel, until it's restored" {
+  with_server(() => {
+    film = Film()
+    change_byte(samples_path(film.piece, "centre"), 1)
+    for ending in ["raw", "wav"] {
+      expect is_refused_as_damaged(film.tom.get(film.address(ending)), "centre")
+    }
+
+    change_byte(samples_path(film.piece, "centre"), 1)
+    expect has_body(film.tom.get(film.address()), 200, "L1R1C1B1\0\0\0\0")
   })
 }
 

@@ -157,6 +157,11 @@ pub fn Film.remove(self, name: Str) {
 
 pub fn Film.plan(self) -> Reply { @ann.get("/pieces/{@piece}/venues/{@venue}") }
 
+// The address that can be written down.
+pub fn Film.address(self, ending: Str = "raw") -> Text {
+  "/pieces/{@piece}/venues/{@venue}/file.{ending}"
+}
+
 // The total change and the raw file, with a dot for each zero byte.
 pub fn Film.played(self) -> (Int, Text) {
   plan = @plan()

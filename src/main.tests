@@ -16,7 +16,10 @@ fn set_up_customer(name: Str) -> Customer {
   path = "/pieces/{draft}/venues/{add_venue(owner, [30, none, -30])}"
   _ = owner.put("{path}/pins", pins_json([("{name}-left", "at -30")]))
   plan = owner.get(path)
-  _ = owner.get(plan.text_at("raw.path"))
+  for file in [plan.text_at("raw.path"), "{path}/file.raw", "{path}/file.wav"] {
+    _ = owner.get(file)
+  }
+
   Customer { people: [owner], leavers: [(spare, spare.new_request("POST", "/logout", ""))] }
 }
 
@@ -28,6 +31,8 @@ test "each route keeps members apart" {
     :shared_input("GET /venues/:id", "id"),
     :shared_input("GET /pieces/:id/venues/:venue", "venue"),
     :shared_input("GET /pieces/:id/venues/:venue/pins", "venue"),
+    :shared_input("GET /pieces/:id/venues/:venue/file.raw", "venue"),
+    :shared_input("GET /pieces/:id/venues/:venue/file.wav", "venue"),
     // Publishing is how a composer shows a piece to them all.
     :grants_access("POST /pieces/:id/publish"),
     :shared_reply("GET /pieces"),
@@ -74,7 +79,15 @@ test "nobody else can tell whether Ann has withdrawn a piece and reworked it, or
       },
       () => ann.delete("/pieces/{piece}"),
     )
-    worlds.also_get([plan, "{plan}/pins", file, "/pieces/{piece}/channels/solo", "/pieces?limit=1"])
+    worlds.also_get([
+      plan,
+      "{plan}/pins",
+      "{plan}/file.raw",
+      "{plan}/file.wav",
+      file,
+      "/pieces/{piece}/channels/solo",
+      "/pieces?limit=1",
+    ])
   })
 }
 
