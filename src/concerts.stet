@@ -118,9 +118,17 @@ fn download_current(
 ) {
   arranged = find_arrangement(caller, request, id, venue)
   file = ConcertFile(arranged, container)
-  send(file, file.name(), :current, request, edit out) catch Damaged(damaged) {
-    damaged.report(edit out)
-  }
+  name = download_name(arranged.piece.title, arranged.venue.name, container)
+  send(file, name, :current, request, edit out) catch Damaged(damaged) { damaged.report(edit out) }
+}
+
+const max_name_part_bytes = 120
+
+// The library then replaces slashes and the like, as it does in the name of a single channel.
+fn download_name(title: Str, venue: Str, container: Container) -> Text {
+  claim result.size <= 255  // It fits on a disk.
+
+  "{title.first_bytes(max_name_part_bytes)} - {venue.first_bytes(max_name_part_bytes)}.{container.name}"
 }
 
 // Whether an address always has the same bytes, or those of the current arrangement.

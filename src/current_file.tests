@@ -1,4 +1,5 @@
 // The addresses file.raw and file.wav, which give a piece's file as it's arranged at the time.
+import json
 import server/scenarios { Reply, anonymous, kill, start }
 import ./helpers {
   Film, add_piece, get_range, hall, hall_json, has_body, with_server, without_kinds,
@@ -9,15 +10,33 @@ with scenarios
 // Each dot stands for a zero byte.
 fn plays(reply: Reply, samples: Str) -> Bool { has_body(reply, 200, samples.replace(".", "\0")) }
 
+// The name as a browser reads it. The header's plain `filename` has only ASCII.
+fn name_of(reply: Reply) -> Text {
+  encoded = reply.header("content-disposition").cut_text("filename*=UTF-8''").1
+  encoded?.percent_decode() else panic("the download has no name")
+}
+
+fn Film.rename_venue(self, name: Str) {
+  venue = hall_json(hall()).replace(`"Hall"`, json.quote(name))
+  expect @tom.put("/venues/{@venue}", venue).status() == 200
+}
+
+// A piece like this one, with another title.
+fn Film.titled(self, title: Str) -> Film {
+  piece = json.object().put("title", title).put("sample_rate", 48_000).put("sample_format", "s16le")
+  Film { ..self, piece: @ann.post("/pieces", piece.finish()).text_at("id") }.recorded()
+}
+
 test "the address gives the arrangement's file without asking for that first, and after a restart" {
   with_server(() => {
-    film = Film()
+    film = Film().titled("Film")
     for _ in 0..2 {
       (raw, wav) = (film.tom.get(film.address("raw")), film.tom.get(film.address("wav")))
       expect plays(raw, "L1R1C1B1....")
       expect raw.header("content-type") == "application/octet-stream"
       expect has_body(wav, 200, film.tom.get(film.plan().text_at("wav.path")).bytes())
       expect wav.header("content-type") == "audio/wav"
+      expect name_of(raw) == "Film - Hall.raw" and name_of(wav) == "Film - Hall.wav"
 
       // A cached copy would outlast an edit.
       expect raw.header("cache-control") == "private, no-store"
@@ -29,11 +48,54 @@ test "the address gives the arrangement's file without asking for that first, an
 
 test "the address follows an edit, where the arrangement's path is gone" {
   with_server(() => {
-    film = Film()
+    film = Film().titled("Film")
     noted = film.plan().text_at("raw.path")
     film.pin([("centre", "L")])
     expect plays(film.tom.get(film.address()), "C1R1L1B1....")
     expect film.tom.get(noted).status() == 410
+
+    film.rename_venue("Großer Saal")
+    renamed = film.tom.get(film.address())
+    expect plays(renamed, "C1R1L1B1....") and name_of(renamed) == "Film - Großer Saal.raw"
+  })
+}
+
+test "the title and the venue's name are each cut to 120 bytes, before anything is replaced" {
+  cases: List<(Text, Text, Text)> = [
+    ("Ebbe/Flut\nII", "Hall", "Ebbe_Flut_II - Hall.wav"),
+    ("ü".repeat(200), "a" + "€".repeat(99), "ü".repeat(60) + " - a" + "€".repeat(39) + ".wav"),
+    ("a".repeat(121), "🎻".repeat(30), "a".repeat(120) + " - " + "🎻".repeat(30) + ".wav"),
+    ("\u{202e}".repeat(41), "\u{85}".repeat(61), "_".repeat(40) + " - " + "_".repeat(60) + ".wav"),
+  ]
+  with_server(() => {
+    film = Film()
+    for (title, venue, name) in cases {
+      film.rename_venue(venue)
+      expect name_of(film.tom.get(film.titled(title).address("wav"))) == name
+    }
+  })
+}
+
+test "the name has the same characters replaced as a single channel's" {
+  odd = "a\u{202e}\u{200b}\u{200d}\u{2028}\"; %41:ß"
+  with_server(() => {
+    film = Film().titled(odd)
+    film.rename_venue("\\\r\0\t\u{7f}/")  // A channel's name can't have these.
+    film.withdraw()
+    film.upload(odd, "azimuth=0&kind=sub", "B1")
+    film.remove("lfe")
+    channel = name_of(film.ann.get("/pieces/{film.piece}/channels/{odd.percent_encode()}"))
+    expect channel == "a__\u{200d}_\"; %41:ß.raw"
+    expect name_of(film.ann.get(film.address())) == channel.replace(".raw", " - ______.raw")
+  })
+}
+
+test "an arrangement's path is still named for its fingerprint" {
+  with_server(() => {
+    film = Film()
+    for path in ["raw.path", "wav.path"].map(field => film.plan().text_at(field)) {
+      expect path == "/pieces/{film.piece}/files/{film.venue}-{name_of(film.tom.get(path))}"
+    }
   })
 }
 

@@ -124,13 +124,17 @@ pub data Film { ann: TestClient, tom: TestClient, piece: Text, venue: Text }
 
 pub fn Film.new() -> Film {
   (ann, tom) = (sign_up("ann"), sign_up("tom"))
-  film = Film { ann, tom, piece: add_piece(ann), venue: "" }.in_venue(hall())
-  film.upload("left", "azimuth=30", "L1")
-  film.upload("right", "azimuth=-30", "R1")
-  film.upload("centre", "azimuth=0", "C1")
-  film.upload("lfe", "azimuth=10&kind=sub", "B1")
-  film.publish()
-  film
+  Film { ann, tom, piece: add_piece(ann), venue: "" }.in_venue(hall()).recorded()
+}
+
+// Gives the piece its four channels, and publishes it.
+pub fn Film.recorded(self) -> Film {
+  @upload("left", "azimuth=30", "L1")
+  @upload("right", "azimuth=-30", "R1")
+  @upload("centre", "azimuth=0", "C1")
+  @upload("lfe", "azimuth=10&kind=sub", "B1")
+  @publish()
+  self
 }
 
 // The same piece, in another venue of Tom's.
