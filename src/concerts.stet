@@ -135,14 +135,20 @@ fn download_name(title: Str, venue: Str, container: Container) -> Text {
 type Address = fixed | current
 
 // At a current address, an edit could come between two ranges, which would join into a mix of
-// files.
+// files. So a range has to give the tag of the one file that it's meant to be a part of.
 fn choose_answer(
   request: Request,
   version: http.Version,
   address: Address,
 ) -> http.ConditionalResult {
   answer = request.check_preconditions(version)
-  if address is :current and answer is :partial(_, _) | :unsatisfiable { :full } else { answer }
+  if address is :fixed or answer is not :partial(_, _) | :unsatisfiable { return answer }
+  tag = version.etag()
+  if request.header("if-range") == tag or request.header("if-match") == tag {
+    answer
+  } else {
+    :full
+  }
 }
 
 fn send(file: ConcertFile, name: Str, address: Address, request: Request, edit out: http.Stream) {
