@@ -1,8 +1,8 @@
 import tasks
 import server/scenarios { Reply, TestClient, becomes_true, count_files_containing, kill, start }
 import ./helpers {
-  Film, add_piece, add_venue, file_path, get_range, hall, pins_json, sign_up, upload, venue_json,
-  with_server, without_kinds,
+  Film, add_piece, add_venue, current_path, file_path, get_range, hall, has_body, pins_json,
+  sign_up, upload, venue_json, with_server, without_kinds,
 }
 
 with scenarios
@@ -221,6 +221,34 @@ test "ranges that race with an edit have the old bytes or fail, and afterward th
 
     expect get_range(ann, path, "0-5").status() == 410
     expect ann.get(file_path(ann, piece, venue)).body != duet
+  })
+}
+
+test "the current file, as it races with an edit, is the whole of the old one or the new one" {
+  set_time_limit(120s)
+  change = each(Edit.all)
+  with_server(() => {
+    ann = sign_up("ann")
+    (piece, venue) = (publish_duet(ann), add_venue(ann, [-30, none, 30]))
+    address = current_path(piece, venue)
+    resuming = ann.with_header("if-range", ann.get(address).header("etag"))
+    (edited, wholes, parts) = simulate(only: [], () => {
+      tasks.all(
+        () => edit_duet(ann, piece, venue, change),
+        () => List.filled_by(6, _ => ann.get(address)),
+        () => List.filled_by(6, i => get_range(resuming, address, "{i * 3}-{i * 3 + 2}")),
+      )
+    })
+
+    new = ann.get(file_path(ann, piece, venue)).body
+    expect edited.status() < 300 and new != duet and has_body(ann.get(address), 200, new)
+    for whole in wholes {
+      expect has_body(whole, 200, duet) or has_body(whole, 200, new)
+    }
+
+    for i, part in parts {
+      expect has_body(part, 206, duet[i * 3..i * 3 + 3]) or has_body(part, 200, new)
+    }
   })
 }
 

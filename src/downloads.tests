@@ -1,8 +1,8 @@
 // Downloads that take several blocks, and what may happen to their channels meanwhile.
 import server/scenarios { TestClient, remove_file, wait, write_bytes_until, write_file }
 import ./helpers {
-  add_piece, add_venue, file_path, get_range, has_body, noise, pins_json, request_head,
-  samples_path, sign_up, upload, venue_json, with_server,
+  add_piece, add_venue, current_path, file_path, get_range, has_body, noise, pins_json,
+  request_head, samples_path, sign_up, upload, venue_json, with_server,
 }
 import ./sample_files { block_size }
 
@@ -62,7 +62,12 @@ test "a channel whose file is missing isn't served, until the file is restored" 
     ann = sign_up("ann")
     piece = add_piece(ann)
     _ = upload(ann, piece, "solo", 0, 0, "L1L2")
-    paths = ["/pieces/{piece}/channels/solo", file_path(ann, piece, add_venue(ann, [0]))]
+    venue = add_venue(ann, [0])
+    paths = [
+      "/pieces/{piece}/channels/solo",
+      file_path(ann, piece, venue),
+      current_path(piece, venue),
+    ]
     remove_file(samples_path(piece, "solo"))
     for path in paths { expect ann.get(path).status() == 503 }
     write_file(samples_path(piece, "solo"), "L1L2")
@@ -103,12 +108,12 @@ fn publish_long_and_short(composer: TestClient) -> (Text, List<u8>) {
 type Harmless = rewire | pin | delete_venue | withdraw | replace_finished_channel
 
 test "a download that has begun goes on unchanged if it keeps the channels that it still needs" {
-  change = each(Harmless.all)
+  (change, is_current) = (each(Harmless.all), each(false, true))
   with_server(() => {
     (ann, tom) = (sign_up("ann"), sign_up("tom"))
     ((piece, file), venue) = (publish_long_and_short(ann), add_venue(tom, [30, -30]))
     path = file_path(tom, piece, venue)
-    body = download_around(tom, path, () => {
+    body = download_around(tom, if is_current { current_path(piece, venue) } else { path }, () => {
       reply = match change {
         :rewire => tom.put("/venues/{venue}", venue_json("Hall", [-30, 30]))
         :pin => tom.put("/pieces/{piece}/venues/{venue}/pins", pins_json([("long", "at -30")]))
@@ -131,11 +136,12 @@ test "a download that has begun goes on unchanged if it keeps the channels that 
 type Harmful = replace_channel | delete_channel | delete_piece
 
 test "a download breaks off, with no wrong byte, if a channel that it still needs goes" {
-  change = each(Harmful.all)
+  (change, is_current) = (each(Harmful.all), each(false, true))
   with_server(() => {
     (ann, tom) = (sign_up("ann"), sign_up("tom"))
-    (piece, file) = publish_long_and_short(ann)
-    body = download_around(tom, file_path(tom, piece, add_venue(tom, [30, -30])), () => {
+    ((piece, file), venue) = (publish_long_and_short(ann), add_venue(tom, [30, -30]))
+    path = if is_current { current_path(piece, venue) } else { file_path(tom, piece, venue) }
+    body = download_around(tom, path, () => {
       _ = ann.post("/pieces/{piece}/withdraw", "")
       reply = match change {
         :replace_channel => upload(ann, piece, "long", 30, 0, noise(2, file.size / 2))
@@ -144,6 +150,7 @@ test "a download breaks off, with no wrong byte, if a channel that it still need
       }
 
       expect reply.status() < 300
+      _ = ann.post("/pieces/{piece}/publish", "")  // so that there's a new file to be mixed in
     })
 
     expect 0 < body.size < file.size and file.starts_with(body)

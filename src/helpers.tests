@@ -62,6 +62,11 @@ pub fn file_path(member: TestClient, piece: Str, venue: Str) -> Text {
   member.get("/pieces/{piece}/venues/{venue}").text_at("raw.path")
 }
 
+// The address that can be written down.
+pub fn current_path(piece: Str, venue: Str, ending: Str = "raw") -> Text {
+  "/pieces/{piece}/venues/{venue}/file.{ending}"
+}
+
 pub fn get_range(member: TestClient, path: Str, range: Str) -> Reply {
   member.with_header("range", "bytes={range}").get(path)
 }
@@ -161,10 +166,7 @@ pub fn Film.remove(self, name: Str) {
 
 pub fn Film.plan(self) -> Reply { @ann.get("/pieces/{@piece}/venues/{@venue}") }
 
-// The address that can be written down.
-pub fn Film.address(self, ending: Str = "raw") -> Text {
-  "/pieces/{@piece}/venues/{@venue}/file.{ending}"
-}
+pub fn Film.address(self, ending: Str = "raw") -> Text { current_path(@piece, @venue, ending) }
 
 // The total change and the raw file, with a dot for each zero byte.
 pub fn Film.played(self) -> (Int, Text) {
