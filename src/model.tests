@@ -2,7 +2,10 @@
 // arrangement and file with a plain model. The model shares no code with the server.
 import sim
 import server/scenarios { Reply, TestClient, kill, start }
-import ./helpers { Seat, add_piece, get_range, hall_json, noise, pins_json, sign_up, with_server }
+import ./helpers {
+  Seat, add_piece, current_path, get_range, hall_json, has_body, noise, pins_json, sign_up,
+  with_server,
+}
 
 with scenarios
 
@@ -270,7 +273,15 @@ test "arrangements and files agree with a plain model, and no address changes it
       }
 
       expect ann.get(pins_path).body == pins_json(model.pins)
-      file = model.check_files(ann, ann.get("/pieces/{piece}/venues/{venue}"))
+
+      // The address that can be written down is asked first, so it can't lean on the arrangement.
+      written = ann.get(current_path(piece, venue))
+      plan = ann.get("/pieces/{piece}/venues/{venue}")
+      file = model.check_files(ann, plan)
+      expect match file {
+        some((_, bytes)) => has_body(written, 200, bytes)
+        none => has_body(written, 409, plan.bytes())
+      }
 
       // A restart breaks every tie the same way.
       if action is :crash { expect file?.0 == current }

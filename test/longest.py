@@ -34,7 +34,8 @@ def channel_blocks():
 def wav_for(piece, speaker_count):
     speakers = [{"name": f"{n}", "azimuth": n / 4} for n in range(speaker_count)]
     venue = post("/venues", {"name": "Hall", "outputs": speakers})["id"]
-    return json.load(call("GET", f"/pieces/{piece}/venues/{venue}"))["wav"]
+    path = f"/pieces/{piece}/venues/{venue}"
+    return json.load(call("GET", path))["wav"] | {"current": f"{path}/file.wav"}
 
 
 def wait_until_freed():
@@ -56,11 +57,12 @@ def check():
 
     # On one speaker, the file is an RF64 header and then the channel.
     wav = wav_for(piece, 1)
-    download = call("GET", wav["path"])
-    header = download.read(wav["size"] - CHANNEL_SIZE)
-    assert struct.unpack_from("<4s4x8s4xQQ", header) == (b"RF64", b"WAVEds64", wav["size"] - 8, CHANNEL_SIZE)
-    assert all(download.read(len(block)) == block for block in channel_blocks())
-    assert download.read() == b""
+    for path in wav["path"], wav["current"]:
+        download = call("GET", path)
+        header = download.read(wav["size"] - CHANNEL_SIZE)
+        assert struct.unpack_from("<4s4x8s4xQQ", header) == (b"RF64", b"WAVEds64", wav["size"] - 8, CHANNEL_SIZE)
+        assert all(download.read(len(block)) == block for block in channel_blocks())
+        assert download.read() == b""
 
     # A file of 400 TB has a size and an end, without being assembled.
     coda = f"/pieces/{piece}/channels/coda?azimuth=0.25&offset={MAX_OFFSET}"
@@ -69,6 +71,10 @@ def check():
     assert wav["size"] == len(header) + (MAX_OFFSET + 1) * 4096
     assert call("HEAD", wav["path"]).getheader("content-length") == str(wav["size"])
     assert call("GET", wav["path"], range="bytes=-4096").read() == bytes(4) + b"last" + bytes(4088)
+    head = call("HEAD", wav["current"])
+    assert head.getheader("content-length") == str(wav["size"])
+    end = call("GET", wav["current"], range="bytes=-4096", if_range=head.getheader("etag"))
+    assert end.status == 206 and end.read() == bytes(4) + b"last" + bytes(4088)
 
     # A download whose channel is replaced meanwhile breaks off, and has none of the new samples.
     assert call("DELETE", f"/pieces/{piece}/channels/coda").status == 204

@@ -39,6 +39,7 @@ def check_older_data():
     plan = call("GET", f"/pieces/{PIECE}/venues/{VENUE}")
     assert (plan["raw"]["path"], plan["wav"]["path"]) == (RAW, WAV)
     assert call("GET", RAW) == SAMPLES and call("GET", WAV)[80:] == SAMPLES
+    assert call("GET", f"/pieces/{PIECE}/venues/{VENUE}/file.raw") == SAMPLES
     assert not any(output["pinned"] for output in plan["outputs"])
     assert call("GET", f"/pieces/{PIECE}/venues/{VENUE}/pins") == {"pins": []}
 
@@ -63,7 +64,7 @@ def check_most_pins():
     assert call("PUT", f"{path}/pins", {"pins": pins}) == call("GET", f"{path}/pins") == {"pins": pins}
     plan = call("GET", path)
     assert [(each["channel"], each["pinned"]) for each in plan["outputs"]] == [(n, n is not None) for n in names]
-    assert call("GET", plan["raw"]["path"]) == b"".join(frame)
+    assert call("GET", plan["raw"]["path"]) == call("GET", f"{path}/file.raw") == b"".join(frame)
 
 
 with tarfile.open(os.path.join(os.path.dirname(__file__), "data/before_kinds.tar.gz")) as older:
