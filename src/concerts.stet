@@ -153,6 +153,18 @@ fn choose_answer(
   version: http.Version,
   address: Address,
 ) -> http.ConditionalResult {
+  // The answer is the library's, except that a range may get the whole file at a current address.
+  claim if succeeds {
+    any Request.check_preconditions(_, checked) returned usual {
+      checked == some(version) and (result == usual or (address is :current and result is :full))
+    }
+  }
+
+  // There, a part of a file only goes to a request that has sent that file's tag.
+  claim if succeeds and address is :current and result is :partial(_, _) {
+    any Request.header(_, _) returned some(sent) { sent == version.etag() }
+  }
+
   answer = request.check_preconditions(version)
   if address is :fixed or answer is not :partial(_, _) | :unsatisfiable { return answer }
   tag = version.etag()
