@@ -116,21 +116,27 @@ fn download_current(
   venue: Str,
   container: Container,
 ) {
-  arranged = find_arrangement(caller, request, id, venue)
-  file = ConcertFile(arranged, container)
-  name = download_name(arranged.piece.title, arranged.venue.name, container)
-  send(file, name, :current, request, edit out) catch e {
-    match e {
-      Damaged(damaged) => damaged.report(edit out)
-      error.Error(failure) => {
-        // A channel may have just been replaced or deleted. If nothing has been sent, start again.
-        is_overtaken = failure.status == 503
-          and out.status() == 0
-          and find_arrangement(caller, request, id, venue).piece.channels != arranged.piece.channels
-        if not is_overtaken { fail failure }
-        download_current(caller, edit out, request, id, venue, container)
+  loop {
+    arranged = find_arrangement(caller, request, id, venue)
+    file = ConcertFile(arranged, container)
+    name = download_name(arranged.piece.title, arranged.venue.name, container)
+    send(file, name, :current, request, edit out) catch e {
+      match e {
+        Damaged(damaged) => damaged.report(edit out)
+        error.Error(failure) => {
+          // A channel may have just been replaced or deleted. If nothing has been sent, start
+          // again.
+          if failure.status == 503 and out.status() == 0 {
+            latest = find_arrangement(caller, request, id, venue)
+            if latest.piece.channels != arranged.piece.channels { continue }
+          }
+
+          fail failure
+        }
       }
     }
+
+    return
   }
 }
 
