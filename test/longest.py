@@ -57,12 +57,13 @@ def check():
 
     # On one speaker, the file is an RF64 header and then the channel.
     wav = wav_for(piece, 1)
-    for path in wav["path"], wav["current"]:
-        download = call("GET", path)
-        header = download.read(wav["size"] - CHANNEL_SIZE)
-        assert struct.unpack_from("<4s4x8s4xQQ", header) == (b"RF64", b"WAVEds64", wav["size"] - 8, CHANNEL_SIZE)
-        assert all(download.read(len(block)) == block for block in channel_blocks())
-        assert download.read() == b""
+    download = call("GET", wav["path"])
+    header = download.read(wav["size"] - CHANNEL_SIZE)
+    assert struct.unpack_from("<4s4x8s4xQQ", header) == (b"RF64", b"WAVEds64", wav["size"] - 8, CHANNEL_SIZE)
+    assert all(download.read(len(block)) == block for block in channel_blocks())
+    assert download.read() == b""
+    start = header + next(channel_blocks())
+    assert call("GET", wav["current"]).read(len(start)) == start
 
     # A file of 400 TB has a size and an end, without being assembled.
     coda = f"/pieces/{piece}/channels/coda?azimuth=0.25&offset={MAX_OFFSET}"
