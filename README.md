@@ -37,6 +37,24 @@ api $raw | tr '\0' .             # ....L1R1..L2R2....
 api $raw -r 6-11 | tr '\0' .     # R1..L2
 ```
 
+## An address that can be written down
+`/pieces/:id/venues/:venue/file.wav`, or `file.raw`, gives the file as it's arranged when you ask, so
+it can go in a running order or a script. This one command saves `Rain - Hall.wav`:
+
+```sh
+curl -fOJ -H "Authorization: Bearer $token" $site/pieces/$piece/venues/$venue/file.wav
+```
+
+The name is the piece's title and the venue's name, each cut to 120 bytes. A slash, a backslash, a
+control character or one that hides text becomes `_`. curl also gets `_` for letters such as `ß`,
+which browsers and `wget --content-disposition` keep, and it needs `--clobber` to replace an earlier
+download.
+
+An edit changes the bytes at this address. So a `Range` gets the whole file, unless it comes with the
+download's `ETag` in `If-Range` or `If-Match`. To resume with `curl -C -` or `wget -c`, which send
+neither, use the arrangement's `path`. Here curl would give up, and wget would add the end of the
+current file to whatever it had.
+
 ## Subwoofers and pins
 A channel and a speaker each have a `kind`, which is `main` unless it's given as `sub`. A channel only
 plays on a speaker of its own kind, unless the venue's technician pins it to another. This goes on
@@ -78,6 +96,7 @@ All but `/join`, `/login` and `/healthz` need the token that joining or logging 
 | `GET /pieces/:id/venues/:venue` | The arrangement: each output's channel, its change in degrees and whether it's `pinned`, and the `path` and `size` of its `raw` and `wav` files. A broken pin is 409 `broken_pin`, with the first one's `channel`. Too few free speakers of a kind is 409 `unsuitable_venue` |
 | `PUT /pieces/:id/venues/:venue/pins` | For the venue's technician. Replaces the piece's `pins` there, each a `channel` and a `speaker`. One that's broken, or repeats either, is 400 `bad_pin`, with its `channel`. `GET` lists them for anyone who can see the piece, and `DELETE` removes them |
 | `GET` a file's `path` | The file, or a `Range` of it. If an edit has changed its bytes, 410 `arrangement_changed`: ask for the arrangement again |
+| `GET /pieces/:id/venues/:venue/file.raw`, `…/file.wav` | The file as it's arranged now, named for the piece and the venue, or the arrangement's refusal |
 
 Azimuth is in degrees counterclockwise from the front, so 90 is left. Elevation is in degrees up, and
 is 0 if it's left out. An offset counts samples. A WAV file of over 4 GiB is RF64.
@@ -134,6 +153,8 @@ The proofs are about calls that return. They trust the library's sign-in, store,
 - **Downloads.** What's handed to the HTTP library for a range is exactly those bytes of the file,
   however many blocks it takes, so ranges join. If it breaks off, the bytes so far are right. A
   single channel's download, if it completes, is that channel's file from start to end.
+- **`file.raw` and `file.wav`.** The choice of what to send there never picks a range unless the
+  request has sent the file's tag. The name that's handed to the library has at most 255 bytes.
 - **Reading the disk.** A read gives bytes that the channel's file really has, or fails, so a file
   that has been cut short is never padded. The proofs about the file and its ranges suppose that
   each stored file still holds the whole samples that were uploaded. What a range is said to need of
@@ -175,8 +196,10 @@ The proofs are about calls that return. They trust the library's sign-in, store,
   that pins go with their piece or venue.
 - The rest of a WAV header: its chunks' names and lengths, its count of frames and its fixed fields.
   No audio player has been tried.
-- That the bytes at a file's address never change, even if an edit races with a download, and that a
-  download which has begun goes on or breaks off as NOTES.md says.
+- That the bytes at an arrangement's `path` never change, even if an edit races with a download, and
+  that a download which has begun goes on or breaks off as NOTES.md says.
+- That `file.raw` and `file.wav` give the current file or the arrangement's refusal, even as an edit
+  races with them, that different files have different tags, and what the download is named.
 - That no whole reply, list or page of a list gives away a draft or a withdrawn piece.
 - That each upload has a file of its own with the bytes that were sent, and that acknowledged
   uploads survive crashes and disk faults, are stored once, and go when deleted, even on a full disk.
