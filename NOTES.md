@@ -46,7 +46,8 @@
 - A `PUT` of pins is refused with 404, then 403, then 400. A repeat under an `idempotency-key` also
   gets 404 once the piece is hidden. Of two pins with the same channel or speaker, the later is bad.
 - A `DELETE` of pins gets 404 only if the venue doesn't exist. Its technician gets 204 whatever the
-  piece, and anyone else 403.
+  piece, and anyone else 403. It waits for the disk even if there were none, so its time doesn't tell
+  a withdrawn piece from a deleted one.
 - Pins follow names, and outlast restarts, withdrawing and replacing a channel. A broken pin stays in
   the list, and works again once its names do. Pins go with their piece or their venue. Past
   1,000 lists of them, the rest are removed in the background, and nobody can read them meanwhile.
