@@ -137,7 +137,9 @@ vary by a third between runs.
 | Reading it through, if it has no checksums | | 4 s, once |
 
 ## How sure it is
-The proofs are about calls that return. They trust the library's sign-in, store, files and HTTP.
+The proofs are about calls that return, and don't say that a valid upload or download succeeds. They
+trust the library's sign-in, store, files and HTTP. Those about arranging, files and downloads start
+from a given piece, venue, pins and range. That a request is given the right ones is only tested.
 
 **Proved**
 - **Arranging.** A piece is refused exactly when it has no channels, a pin is broken, or a kind has
@@ -147,30 +149,35 @@ The proofs are about calls that return. They trust the library's sign-in, store,
   proofs take the angles as measured, and assume that measuring one doesn't panic.
 - **Pins.** The check of a list finds its first bad or broken pin, and passes a list that has none.
 - **The file.** Each sample of each channel is on that channel's output, unaltered, at its offset.
-  All else after the header is silence, and the samples end when the last channel does.
+  All else after the header is silence, and the samples end when the last channel does. This and the
+  proofs about downloads suppose that the disk still has the samples that were uploaded.
 - **WAV headers** give the piece's rate, sample size and kind of number, the number of outputs, and
   the true sizes of the samples and the file.
-- **Downloads.** What's handed to the HTTP library for a range is exactly those bytes of the file,
-  however many blocks it takes, so ranges join. If it breaks off, the bytes so far are right. A
-  single channel's download, if it completes, is that channel's file from start to end.
-- **`file.raw` and `file.wav`.** The choice of what to send there never picks a range unless the
-  request has sent the file's tag. The name that's handed to the library has at most 255 bytes.
+- **Downloads.** A range of a file is sent as exactly those bytes, so ranges of the same file join. If
+  it breaks off, the bytes so far are right. A single channel's download, if it completes, is that
+  channel's file from start to end.
+- **`file.raw` and `file.wav`.** The download's name has at most 255 bytes. The rule for ranges there
+  allows one only if the request has the file's `ETag`. That both addresses use that rule is only
+  tested. It doesn't stop a client from joining two replies itself: even without `-c`, wget retries a
+  download that broke off, and can save a mix of the files from before and after an edit (REVIEWS.md).
 - **Reading the disk.** A read gives bytes that the channel's file really has, or fails, so a file
-  that has been cut short is never padded. The proofs about the file and its ranges suppose that
-  each stored file still holds the whole samples that were uploaded. What a range is said to need of
-  a channel has no sample that the range misses.
+  that has been cut short is never padded. Working out which samples a range needs gives none that it
+  doesn't play. That the range then reads little else is only tested.
 - **Uploads.** The upload route adds a channel only after its file is synced, only if it's whole
   samples, and with the direction, offset and kind that were sent. Adding or removing one leaves the
   others alone.
-- **Who may do what.** No route changes someone else's piece or venue, or edits a piece while it's
-  published. Handlers see inside a piece only by the lookups in src/access.stet. Those give the piece
-  as it's stored, always to its composer, and to others exactly when it's published. Others get the
-  same answer whether or not a draft exists. The lookup of pins gives the stored ones, and only to
-  those who may see the piece. Only a venue's technician changes its pins, except that they may be
-  removed once the venue or the piece is gone.
+- **Who may change what.** No route changes someone else's piece or venue in the store, or edits a
+  piece while it's published. Only a venue's technician changes its pins, except that they may be
+  removed once the venue or the piece is gone. That the sample files of a piece are left alone on the
+  disk is only tested.
+- **Who may see what.** Routes can only see inside someone else's piece by looking it up in
+  src/access.stet. A lookup gives the piece and its pins as they're stored, always to its composer, and
+  to others exactly when it's published. It gives others the same answer whether or not a draft
+  exists. That nothing else in a reply or a list gives away a draft or a withdrawn piece is only
+  tested.
 - **Joining.** `POST /join` signs someone up only after the check of the join code, and no other
-  route signs anyone up with a password. If there is a code, that check passes only if the request
-  has exactly that. That it then does pass is only tested.
+  route signs anyone up with a password. If there is a code, a request without exactly that code fails
+  the check. That the right code is accepted is only tested.
 - **Long changes.** No change to the store touches more than one piece, even when an account is
   closed.
 
@@ -187,9 +194,9 @@ The proofs are about calls that return. They trust the library's sign-in, store,
 
 **Only tested**
 - Measuring the angles, and that left and right aren't reversed on the horizon in front.
-- The handlers' last steps: finding the piece and the venue for an address, writing the arrangement
-  as JSON, reading a `Range`, and the status and headers. src/model.tests compares drawn edits on
-  the whole server with a plain model.
+- The way from a request to the proved code and back: finding an address's piece, venue, pins or
+  channel, reading a `Range` and passing it on, writing the arrangement as JSON, and the status and
+  headers. src/model.tests compares drawn edits on the whole server with a plain model.
 - That each kind's ties are broken as they would be if it were alone, and that data from before kinds
   keeps its addresses and bytes (test/upgrade.py).
 - That the pins which are sent are the ones saved, which refusal comes first and what it says, and
@@ -200,7 +207,6 @@ The proofs are about calls that return. They trust the library's sign-in, store,
   that a download which has begun goes on or breaks off as NOTES.md says.
 - That `file.raw` and `file.wav` give the current file or the arrangement's refusal, even as an edit
   races with them, that different files have different tags, and what the download is named.
-- That no whole reply, list or page of a list gives away a draft or a withdrawn piece.
 - That each upload has a file of its own with the bytes that were sent, and that acknowledged
   uploads survive crashes and disk faults, are stored once, and go when deleted, even on a full disk.
 - That an upload is refused if its headers say that it's part of a file, compressed or a form, if it
