@@ -57,3 +57,45 @@ These follow README.md or NOTES.md, or aren't ruled out there, but could hurt so
 5. **Other audio files are taken for samples.** Bodies that begin as Wave64, RIFX, Ogg, MP3 (`ID3`) and
    AU files do each got 201, so their headers or compressed bytes would reach a loudspeaker. Wave64 is a
    usual export for long recordings.
+
+## 2027-01-09, of e5e747a
+No new bug was found. The code is as it was for the review above, so its bug and its questions stand.
+
+**What I tried,** on the built server unless it says otherwise
+- Uploads with odd framing, coding and queries, one of over 4 GiB in chunks, repeats under an
+  `idempotency-key`, and logging out during one.
+- Another member's cursor in each list, and joining again under the name of a closed account.
+- A download of 60 GB, downloads at 4 to 96 KB/s for 150 s, and an upload that trickled for 130 s.
+- The widest piece with ties everywhere (under 0.1 s to arrange), 200 ranges of it at once, and whether
+  a tied arrangement keeps its `path` once the store has been compacted and restarted.
+- 300 wide downloads in 256 MB to 2 GB of memory, uploads beside such downloads, and 256 uploads with
+  only 1,024 descriptors. The downloads that didn't fit got 503, and no upload left a stray file.
+- Read errors from the disk, a lost checksums folder, samples linked to another folder, and restoring a
+  copy that was made while the server ran.
+- A full disk, in scenes only: logging in, restarting, downloading, deleting, and 40 uploads that fill it.
+- README.md's commands, and the names that curl and wget save for odd and long titles.
+
+I couldn't try an audio player or `stet deploy backup`, since this machine has neither.
+
+### For the owner to decide
+None of these is ruled out by SPEC.md or NOTES.md, but each could hurt someone.
+1. **A backup of a running server can lose a channel, in either order.** README.md says to back up
+   DATA/channels and DATA/checksums along with the store, and doesn't say to stop the server. I copied
+   those folders, replaced a channel, and copied the store, and then did the same the other way round.
+   Each copy started with no word of the loss, and gave 200 for the piece and its arrangement, but 503
+   for `file.wav`. It had neither the old channel nor the new one to play.
+2. **A missing, short or unreadable channel isn't named, even in the log.** `file.wav` gets 503 "it can't
+   be done now" if the file is missing, and 500 "it failed" if it's short. If reading it gives `EIO`, as
+   a bad sector does, it gets 503 "it may have been done". The log has neither the channel nor the file.
+   So nobody is told which of up to 256 channels to upload again, though rule 12 promises a reason.
+   `EIO` from a file of checksums gets that 503 too, though the samples are sound.
+3. **A late repeat of an upload undoes a newer one, even under an `idempotency-key`.** `ann` uploads
+   `left` as `L1` under the key `a`, then as `L2` under `b`, and then the first request comes again. It
+   gets 200, and the channel is `L1`. The same three steps on a venue keep the newer edit. NOTES.md says
+   that the last edit wins, but not that uploads ignore the key.
+4. **wget cuts a long name that isn't ASCII, and drops `.wav`.** README.md says that it keeps such
+   letters. The server's header is right, but wget 1.21.3 saves the second name in the ticket's case 5
+   as 60 `ü` and `%2`. `Музыка для восьми громкоговорителей и дождя` in `Большой зал Московской
+   консерватории` loses its last word and its ending too. In `Hall`, both titles are saved whole.
+5. **An upload's own checksum isn't checked.** One with a wrong `Content-Digest` or `Content-MD5` gets
+   200, and replaces the channel. Only comparing the reply's `sha256` would show it.
