@@ -83,6 +83,10 @@ pub fn has_body(reply: Reply, status: Int, expected: [u8]) -> Bool {
   reply.end == :status(status) and reply.bytes() == expected
 }
 
+pub fn is_refused(reply: Reply, status: Int, code: Str) -> Bool {
+  reply.end == :status(status) and reply.text_at("error") == code
+}
+
 pub fn file_id(piece: Str, name: Str) -> Text {
   rows = stored_rows("pieces")
   stored = rows.first_where(row => row.key.contains(piece)) else panic("the piece isn't stored")
@@ -132,6 +136,16 @@ pub fn Film.new() -> Film {
   Film { ann, tom, piece: add_piece(ann), venue: "" }.in_venue(hall()).recorded()
 }
 
+// A piece of just `left` and `right`, in a hall of just `L` and `R`.
+pub fn Film.stereo() -> Film {
+  (ann, tom) = (sign_up("ann"), sign_up("tom"))
+  film = Film { ann, tom, piece: add_piece(ann), venue: "" }.in_venue(hall()[..2])
+  film.upload("left", "azimuth=30", "L1")
+  film.upload("right", "azimuth=-30", "R1")
+  film.publish()
+  film
+}
+
 // Gives the piece its four channels, and publishes it.
 pub fn Film.recorded(self) -> Film {
   @upload("left", "azimuth=30", "L1")
@@ -167,6 +181,8 @@ pub fn Film.remove(self, name: Str) {
 pub fn Film.plan(self) -> Reply { @ann.get("/pieces/{@piece}/venues/{@venue}") }
 
 pub fn Film.address(self, ending: Str = "raw") -> Text { current_path(@piece, @venue, ending) }
+
+pub fn Film.channel(self, name: Str) -> Text { "/pieces/{@piece}/channels/{name}" }
 
 // The total change and the raw file, with a dot for each zero byte.
 pub fn Film.played(self) -> (Int, Text) {
