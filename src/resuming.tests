@@ -1,6 +1,7 @@
 // Downloads that are resumed at an address whose bytes an edit can change.
-import server/scenarios { anonymous }
-import ./helpers { Film, get_range, has_body, is_refused, with_server }
+import random
+import server/scenarios { TestClient, anonymous }
+import ./helpers { Film, get_range, hall, has_body, is_refused, noise, upload, with_server }
 
 with scenarios
 
@@ -33,7 +34,7 @@ test "a bare range can't resume the current file or a single channel" {
 test "an address's own refusals come before that of a range" {
   with_server(() => {
     film = Film.stereo()
-    unsuitable = film.in_venue([none, helpers.hall()[0]])
+    unsuitable = film.in_venue([none, hall()[0]])
     expect is_refused(get_range(film.tom, unsuitable.address(), "2-"), 409, "unsuitable_venue")
     expect get_range(film.tom, film.channel("solo"), "2-").status() == 404
 
@@ -41,6 +42,65 @@ test "an address's own refusals come before that of a range" {
     for path in [film.address(), film.channel("left")] {
       expect get_range(anonymous(), path, "2-").status() == 401
       expect get_range(film.tom, path, "2-").status() == 404
+    }
+  })
+}
+
+// What wget has saved when it reports success, after resuming from these bytes. It skips as much
+// of a whole file as it has, and takes 416 to mean that it has it all. curl succeeds less often,
+// and then with the same bytes.
+fn resume(member: TestClient, path: Str, saved: [u8]) -> List<u8>? {
+  reply = get_range(member, path, "{saved.size}-")
+  body = reply.bytes()
+  match reply.status() {
+    200 => saved + body[min(saved.size, body.size)..]
+    206 => saved + body
+    416 => copy saved
+    else => none
+  }
+}
+
+type Edit = new_samples(count: u8) | new_offset | swap_speakers | nothing
+
+test "a download that's resumed at any address is all of one version, or fails" (
+  change: Edit,
+  seed: u64,
+) {
+  set_time_limit(120s)
+  var rng = random.new(seed)
+  with_server(() => {
+    film = Film.stereo()
+    film.withdraw()
+    _ = upload(film.ann, film.piece, "left", 30, 0, noise(seed, 16))
+    plan = film.plan()
+    paths = [
+      film.address("raw"),
+      film.address("wav"),
+      film.channel("left"),
+      plan.text_at("raw.path"),
+      plan.text_at("wav.path"),
+    ]
+    originals = paths.map(path => film.ann.get(path).bytes())
+    match change {
+      :new_samples(count) => {
+        _ = upload(film.ann, film.piece, "left", 30, 0, noise(~seed, 2 + 2 * Int(count % 16)))
+      }
+      :new_offset => {
+        _ = upload(film.ann, film.piece, "left", 30, 1, noise(seed, 16))
+      }
+      :swap_speakers => {
+        film.publish()
+        film.pin([("left", "R")])
+      }
+      :nothing => {}
+    }
+
+    for i, path in paths {
+      (original, current) = (originals[i], film.ann.get(path).bytes())
+      for size in [0, rng.below(original.size), original.size] {
+        saved = resume(film.ann, path, original[..size]) else continue
+        expect saved == original or saved == current
+      }
     }
   })
 }
