@@ -1,9 +1,7 @@
 # Notes
 
 ## Open questions about the spec
-- Should `file.raw` and `file.wav` serve a bare `Range`? The ticket doesn't mention ranges, and an edit
-  between two of them would join parts of different files, against rule 5. So a range that doesn't say
-  which file it's from gets the whole file, and `curl -C -` can only resume an arrangement's `path`.
+None.
 
 ## Rules that must always hold
 1. My samples reach the loudspeaker exactly as I uploaded them, and everything else is silence.
@@ -23,6 +21,8 @@
 12. The address that I wrote down gives the file as it's arranged when I ask, or tells me why there
     is none.
 13. The paths that I already have give the same answers as before.
+14. A download that wget or curl resumes at a written-down address, or of a single channel, is all of
+    one version or fails.
 
 ## Other rules
 - With `JOIN_CODE` set, a request to join whose `code` isn't exactly that gets 403 `wrong_join_code`,
@@ -55,8 +55,10 @@
 - An arrangement, or its file at any address, is refused with `no_channels`, then `broken_pin`, then
   `unsuitable_venue`.
 - `file.raw` and `file.wav` have the same `ETag` as the arrangement's `path`. They heed a `Range` only
-  if `If-Range` or `If-Match` is exactly that one tag. Otherwise even a range past the end gets the
-  whole file. Any other ending gets 404, with or without a token.
+  if `If-Range` or `If-Match` is exactly that one tag. With any other that doesn't get 412, even a range
+  past the end gets the whole file. Any other ending gets 404, with or without a token.
+- `cannot_resume` comes after an address's 401, 404 and other 409s, and before any damage is found.
+  It's also the answer to a `HEAD`, to several ranges, and to a `Range` that makes no sense.
 - If a channel is replaced or deleted before a download of `file.raw` or `file.wav` has begun, the
   answer is the file from before the edit, or whatever a new request would get.
 - The last edit wins. A `PUT` ignores `If-Match` and `If-None-Match`.
@@ -78,7 +80,7 @@
   exception is damage from before the channel had checksums, which could be anywhere in it. All of
   that channel fails, until it's uploaded again or its file is restored.
 - On a full disk, checksums that were made for an older channel are kept only until the next restart.
-- A request for several ranges at once gets the whole file.
+- At an arrangement's `path`, a request for several ranges at once gets the whole file.
 - A WAV file names no speaker positions, so that players keep the venue's output order.
 - Closing an account deletes its pieces, even published ones, and its venues. The largest account's
   pieces take seconds to go, and their files take minutes.
@@ -92,4 +94,5 @@
   Members are trusted, so it doesn't count until then.
 - On a full disk an upload gets 507, but a composer can still withdraw a piece and delete channels,
   as far as the store's small reserve allows.
-- A single channel is always sent whole, since it could be replaced between two ranges.
+- A single channel has no `ETag` and is only sent whole, even for a `Range` with `If-Range` or
+  `If-Match`.

@@ -50,10 +50,14 @@ control character or one that hides text becomes `_`. curl also gets `_` for let
 which browsers and `wget --content-disposition` keep, and it needs `--clobber` to replace an earlier
 download.
 
-An edit changes the bytes at this address. So a `Range` gets the whole file, unless it comes with the
-download's `ETag` in `If-Range` or `If-Match`. To resume with `curl -C -` or `wget -c`, which send
-neither, use the arrangement's `path`. Here curl would give up, and wget would add the end of the
-current file to whatever it had.
+An edit changes the bytes at this address, and at a single channel's. So at those, any `Range` but
+`bytes=0-` gets 409 `cannot_resume`, unless it comes with `If-Range` or `If-Match`. wget and curl send
+neither, so they fail if they try to resume there: discard the partial download, and start again. A
+download that's begun at the arrangement's `path` can be resumed, as by `curl -C -` or `wget -c`.
+
+A client that sends the file's `ETag` in one of those headers gets its range, for as long as that's
+the current file. After an edit, `If-Match` gets 412, and `If-Range` gets the whole new file. So don't
+give wget an `If-Range`, since it would add the end of that file to whatever it had.
 
 ## Subwoofers and pins
 A channel and a speaker each have a `kind`, which is `main` unless it's given as `sub`. A channel only
@@ -158,8 +162,7 @@ from a given piece, venue, pins and range. That a request is given the right one
   channel's file from start to end.
 - **`file.raw` and `file.wav`.** The download's name has at most 255 bytes. The rule for ranges there
   allows one only if the request has the file's `ETag`. That both addresses use that rule is only
-  tested. It doesn't stop a client from joining two replies itself: even without `-c`, wget retries a
-  download that broke off, and can save a mix of the files from before and after an edit (REVIEWS.md).
+  tested.
 - **Reading the disk.** A read gives bytes that the channel's file really has, or fails, so a file
   that has been cut short is never padded. Working out which samples a range needs gives none that it
   doesn't play. That the range then reads little else is only tested.
@@ -207,6 +210,8 @@ from a given piece, venue, pins and range. That a request is given the right one
   that a download which has begun goes on or breaks off as NOTES.md says.
 - That `file.raw` and `file.wav` give the current file or the arrangement's refusal, even as an edit
   races with them, that different files have different tags, and what the download is named.
+- That a download which is resumed there, or at a single channel, is all of one version or fails.
+  test/clients.py tries the real wget and curl.
 - That each upload has a file of its own with the bytes that were sent, and that acknowledged
   uploads survive crashes and disk faults, are stored once, and go when deleted, even on a full disk.
 - That an upload is refused if its headers say that it's part of a file, compressed or a form, if it

@@ -10,6 +10,7 @@ import ./direction { Azimuth, Direction, Elevation }
 import ./kind { Kind }
 import ./piece { Channel, ChannelName, Piece }
 import ./pieces
+import ./resuming
 import ./sample_files { Damaged, upload_time_limit }
 import ./samples { max_channel_bytes, Offset }
 import ./state { database }
@@ -101,6 +102,7 @@ fn download(caller: SignedIn<Text>, edit out: http.Stream, request: Request, id:
     error.found(access.visible_piece(state, caller, id).channels.get(name)).file
   })
 
+  resuming.refuse_bare_range(request, "discard the partial download and start again")
   out.send_with(http.download("{name}.raw", []), to => {
     to.set_length(file.size)
     _ = sample_files.write(name, file, edit to)

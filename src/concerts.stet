@@ -8,6 +8,7 @@ import ./arrangement { Arrangement }
 import ./concert_file { ConcertFile, Container }
 import ./direction
 import ./interleave { Span }
+import ./resuming
 import ./sample_files { Damaged }
 import ./state { database }
 
@@ -118,6 +119,10 @@ fn download_current(
 ) {
   loop {
     arranged = find_arrangement(caller, request, id, venue)
+    resuming.refuse_bare_range(
+      request,
+      "discard the partial download and start again. One begun at the arrangement's path can be resumed",
+    )
     file = ConcertFile(arranged, container)
     name = download_name(arranged.piece.title, arranged.venue.name, container)
     send(file, name, :current, request, edit out) catch e {

@@ -2,7 +2,7 @@
 import json
 import server/scenarios { Reply, anonymous, kill, start }
 import ./helpers {
-  Film, add_piece, get_range, hall, hall_json, has_body, with_server, without_kinds,
+  Film, add_piece, get_range, hall, hall_json, has_body, is_refused, with_server, without_kinds,
 }
 
 with scenarios
@@ -152,11 +152,11 @@ test "any other ending gets 404" {
   })
 }
 
-test "a bare range gets the whole file, since an edit could come before the next one" {
+test "a bare range is refused, since an edit could come before the next one" {
   with_server(() => {
     film = Film()
     for range in ["0-1", "2-", "-4", "12-"] {
-      expect plays(get_range(film.tom, film.address(), range), "L1R1C1B1....")
+      expect is_refused(get_range(film.tom, film.address(), range), 409, "cannot_resume")
     }
   })
 }
@@ -196,10 +196,12 @@ test "a condition that two different files could meet doesn't earn a range" {
       ("if-unmodified-since", "Fri, 01 Jan 2100 00:00:00 GMT"),
     ]
     for (name, value) in conditions {
-      expect plays(
-        get_range(film.tom.with_header(name, value), film.address(), "2-5"),
-        "L1R1C1B1....",
-      )
+      reply = get_range(film.tom.with_header(name, value), film.address(), "2-5")
+      expect if name is "if-match" | "if-range" {
+        plays(reply, "L1R1C1B1....")
+      } else {
+        is_refused(reply, 409, "cannot_resume")
+      }
     }
   })
 }
