@@ -1,6 +1,10 @@
 // Uploads that are sent again under their idempotency-key.
-import server/scenarios { Reply, start, wait }
-import ./helpers { Film, has_body, has_files_for, is_refused, upload, with_server }
+import tasks
+import server/scenarios { Reply, day, power_loss, start, wait }
+import ./helpers {
+  Film, add_piece, add_venue, has_body, has_files_for, is_refused, sign_up, upload, venue_json,
+  with_server,
+}
 
 with scenarios
 
@@ -31,5 +35,121 @@ test "a late repeat gets the first reply, and leaves the newer upload alone" {
     expect is_refused(film.send("a", "S1", azimuth: 10), 409, "key_reused")
     expect film.send("c", "odd").status() == 400 and film.send("c", "S4").status() == 200
     expect upload(film.ann, film.piece, "solo", 0, 0, "S1").status() == 200 and film.solo() == "S1"
+  })
+}
+
+type Key = a | b | c
+
+table Upload | channel: Str | azimuth: Int | samples: Str {
+  first      | "solo"       | 0            | "S1"
+  second     | "solo"       | 0            | "S2"
+  moved      | "solo"       | 10           | "S1"
+  renamed    | "duo"        | 0            | "S1"
+  not_whole  | "solo"       | 0            | "odd"
+  not_raw    | "solo"       | 0            | "fLaC"
+}
+
+type Edit = put(Upload) | remove_solo | rewire
+
+fn Edit.send(self, film: Film, key: Key?) -> Reply {
+  ann = if key is some(given) {
+    film.ann.with_header("idempotency-key", given.name)
+  } else {
+    film.ann
+  }
+
+  match self {
+    :put(sent) => upload(ann, film.piece, sent.channel, sent.azimuth, 0, sent.samples)
+    :remove_solo => ann.delete(film.channel("solo"))
+    :rewire => ann.put("/venues/{film.venue}", venue_json("Hall", [0]))
+  }
+}
+
+type Edits = List<(Edit, Key?)> where it.size <= 6
+
+// The drawn edits are sent in order, and then again from last to first, after a restart.
+test "an edit under a key is made at most once, and the key then gives its first reply" (
+  edits: Edits,
+) {
+  set_time_limit(120s)
+  with_server(() => {
+    ann = sign_up("ann")
+    film = Film { ann, tom: ann, piece: add_piece(ann), venue: add_venue(ann, [0]) }
+    var channels = Map<Text, Upload>(), used = Map<Key, (Edit, Reply)>()
+    for step, (change, key) in edits + edits.reversed() {
+      if step == edits.size { start([]) }
+      reply = change.send(film, key)
+      if key is some(given) and used.get(given) is some((first_change, first)) {
+        expect if change == first_change {
+          has_body(reply, first.status(), first.bytes())
+        } else {
+          is_refused(reply, 409, "key_reused")
+        }
+      } else {
+        expect reply.status() == match change {
+          :put(:not_whole) => 400
+          :put(:not_raw) => 415
+          :put(sent) => if channels.has(sent.channel) { 200 } else { 201 }
+          :remove_solo => if channels.swap_remove("solo") is none { 404 } else { 204 }
+          :rewire => 200
+        }
+
+        if reply.status() < 300 {
+          if change is :put(sent) { channels[sent.channel] = sent }
+          if key is some(given) { used[given] = (change, reply) }
+        }
+      }
+
+      piece = ann.get("/pieces/{film.piece}")
+      expect piece.int_at("channels.size") == channels.size
+      for at in 0..channels.size {
+        kept = channels.get(piece.text_at("channels.{at}.name")) else panic("it was removed")
+        expect piece.int_at("channels.{at}.azimuth") == kept.azimuth
+        expect ann.get(film.channel(kept.channel)).body == kept.samples
+      }
+    }
+
+    wait(10s)
+    expect has_files_for(channels.size)
+  })
+}
+
+test "a repeat that's still arriving when a newer upload is made doesn't undo it" {
+  with_server(() => {
+    film = draft()
+    slow = Film { ..film, ann: film.ann.with_slow_body(20s) }
+    (late, first) = tasks.all(
+      () => slow.send("a", "S1".repeat(100)),
+      () => {
+        wait(5s)
+        reply = film.send("a", "S1".repeat(100))
+        expect film.send("b", "S2").status() == 200
+        reply
+      },
+    )
+
+    expect first.status() == 201 and has_body(late, 201, first.bytes())
+    wait(10s)
+    expect film.solo() == "S2" and has_files_for(3)
+  })
+}
+
+test "whatever fails as an upload is sent twice at once, it's made only once" {
+  set_time_limit(120s)
+  with_server(() => {
+    film = draft()
+    replies = simulate(() => tasks.map_index(2, _ => film.send("a", "S1")))
+    retry = film.send("a", "S1")
+    expect retry.status() == 201 and film.solo() == "S1"
+    for reply in replies {
+      if reply.end is :status(200..=299) { expect has_body(reply, 201, retry.bytes()) }
+    }
+
+    expect film.send("b", "S2").status() == 200
+    power_loss()
+    start([])
+    expect has_body(film.send("a", "S1"), 201, retry.bytes())
+    wait(day)
+    expect film.solo() == "S2" and has_files_for(3)
   })
 }
