@@ -23,6 +23,7 @@ None.
 13. The paths that I already have give the same answers as before.
 14. A download that wget or curl resumes at a written-down address, or of a single channel, is all of
     one version or fails.
+15. An upload repeated under its key never undoes a newer one.
 
 ## Other rules
 - With `JOIN_CODE` set, a request to join whose `code` isn't exactly that gets 403 `wrong_join_code`,
@@ -61,7 +62,12 @@ None.
   It's also the answer to a `HEAD`, to several ranges, and to a `Range` that makes no sense.
 - If a channel is replaced or deleted before a download of `file.raw` or `file.wav` has begun, the
   answer is the file from before the edit, or whatever a new request would get.
-- The last edit wins. A `PUT` ignores `If-Match` and `If-None-Match`.
+- The last edit wins, unless it's a repeat under an `idempotency-key`. A `PUT` ignores `If-Match` and
+  `If-None-Match`.
+- An upload under a used key is answered once all of it has arrived, and only a bad name or parameter
+  is refused sooner. So a repeat gets the first reply even if the disk or the piece is full, or the
+  piece has been published or deleted. If the key expires as the repeat arrives, it gets 503.
+- A repeat has to spell its address and parameters as the first request did, in the same order.
 - The file starts at offset 0, so silence before the earliest channel is kept.
 - An upload has to be one or more whole samples, and has to give its azimuth and offset. Any
   parameter but those, the elevation and the kind gets 400, which names the first such one.

@@ -105,6 +105,11 @@ All but `/join`, `/login` and `/healthz` need the token that joining or logging 
 Azimuth is in degrees counterclockwise from the front, so 90 is left. Elevation is in degrees up, and
 is 0 if it's left out. An offset counts samples. A WAV file of over 4 GiB is RF64.
 
+An upload that may be sent twice, as after a lost reply, should have an `idempotency-key` header, like
+any other edit. For a day after it has succeeded, and across restarts, a repeat gets the first reply
+and changes nothing, so it can't undo a newer upload. That key with another address, parameters or
+samples gets 409 `key_reused`. A refused or unfinished upload doesn't use up its key.
+
 An upload gets 415 `not_raw` if it begins as an audio file does. Counting from 0, that means that
 - bytes 0–3 are `RIFF`, `RF64` or `BW64`, and bytes 8–11 are `WAVE`; or
 - bytes 0–3 are `FORM`, and bytes 8–11 are `AIFF` or `AIFC`; or
@@ -214,6 +219,7 @@ from a given piece, venue, pins and range. That a request is given the right one
   test/clients.py tries the real wget and curl.
 - That each upload has a file of its own with the bytes that were sent, and that acknowledged
   uploads survive crashes and disk faults, are stored once, and go when deleted, even on a full disk.
+- That an upload is made at most once under its key, and that a repeat leaves no file.
 - That an upload is refused if its headers say that it's part of a file, compressed or a form, if it
   begins as an audio file, has an unknown parameter or is too late, and that it then leaves no file.
 - That damage is found and named, in new channels and older ones, and spares the ranges away from it.

@@ -14,6 +14,7 @@ import ./resuming
 import ./sample_files { Damaged, upload_time_limit }
 import ./samples { max_channel_bytes, Offset }
 import ./state { database }
+import ./upload_keys
 
 pub fn add_routes(edit router: http.Router<Text>) {
   router.stream("GET /pieces/:id/channels/:name", download)
@@ -75,6 +76,10 @@ fn store_channel(
     code: "bad_name",
   )
   Placement { azimuth, elevation, offset, kind } = read_placement(request, query)
+  if upload_keys.is_used(caller, request) {
+    reply = upload_keys.answer_used(caller, request, edit out)
+    return out.send(reply)
+  }
 
   // Refuse before the body is read, and check again once it has all come.
   database.change(
@@ -82,7 +87,8 @@ fn store_channel(
     (state, tx) => access.own_piece(state, tx, id).check_can_put(name),
   )
   response = sample_files.receive(request, edit out, file => {
-    database.change(rules.caller(caller), (state, tx) => {
+    // Another request may have used the key meanwhile, and then this change is skipped.
+    database.write(request.with_body(file.sha256), caller, (state, tx) => {
       state.finish_upload(file.id)
       var piece = access.own_piece(state, tx, id)
       status: u16 = if piece.channels.has(name) { 200 } else { 201 }

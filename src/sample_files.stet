@@ -79,14 +79,10 @@ pub fn receive(
     new_id
   })
 
-  keep(save_body(id, request, edit out)) catch e {
+  response = keep(save_body(id, request, edit out)) catch e {
     // Passing a deadline shows as some other failure, such as that the file is gone.
     is_late = tasks.cancel_reason() is :timed_out or not database.state().uploads.has(id)
-
-    // If this fails too, the upload is abandoned at its deadline.
-    as_cleanup(() => {
-      database.change(rules.no_caller(), (state, tx) => state.abandon_upload(edit tx, id))
-    }) catch _ {}
+    abandon(id)
 
     // The library would make a 503 a 500 or a 504, since the request has listed the upload in the
     // store. But the piece is as it was, so the client may send it again.
@@ -95,6 +91,16 @@ pub fn receive(
     Log.line("an upload got 503: {refusal}")
     http.coded_errors(request, refusal).with_failure(refusal)
   }
+
+  if response.is_repeat { abandon(id) }
+  response
+}
+
+// If this fails, the upload is abandoned at its deadline.
+fn abandon(id: Text) {
+  as_cleanup(() => {
+    database.change(rules.no_caller(), (state, tx) => state.abandon_upload(edit tx, id))
+  }) catch _ {}
 }
 
 // This writes straight to the files' own names, so that abandoning the upload removes all of it.

@@ -1,9 +1,9 @@
 // Uploads that are sent again under their idempotency-key.
 import tasks
-import server/scenarios { Reply, day, power_loss, start, wait }
+import server/scenarios { Reply, close, day, power_loss, set_disk_fault, start, wait, write }
 import ./helpers {
-  Film, add_piece, add_venue, has_body, has_files_for, is_refused, sign_up, upload, venue_json,
-  with_server,
+  Film, add_piece, add_venue, has_body, has_files_for, is_refused, request_head, sign_up, upload,
+  venue_json, with_server,
 }
 
 with scenarios
@@ -35,6 +35,63 @@ test "a late repeat gets the first reply, and leaves the newer upload alone" {
     expect is_refused(film.send("a", "S1", azimuth: 10), 409, "key_reused")
     expect film.send("c", "odd").status() == 400 and film.send("c", "S4").status() == 200
     expect upload(film.ann, film.piece, "solo", 0, 0, "S1").status() == 200 and film.solo() == "S1"
+  })
+}
+
+test "a repeat gets the first reply even if the piece and the disk have no room for it" {
+  set_time_limit(120s)
+  with_server(() => {
+    film = draft()
+    first = film.send("a", "S1")
+    film.remove("solo")
+    for n in 2..256 { film.upload("{n}", "azimuth=0", "ab") }
+    expect is_refused(film.send("b", "S1"), 409, "too_many_channels")
+    wait(10s)
+    set_disk_fault(:full, optional: true)
+    expect has_body(film.send("a", "S1"), 201, first.bytes()) and has_files_for(256)
+    expect film.ann.get(film.channel("solo")).status() == 404
+  })
+}
+
+test "a key is its member's own, and lasts a day, whatever becomes of the piece" {
+  with_server(() => {
+    film = draft()
+    first = film.send("a", "S1")
+    expect Film { ..film, ann: film.tom }.send("a", "S1").status() == 404
+    expect is_refused(Film { ..film, piece: "other" }.send("a", "S1"), 409, "key_reused")
+    film.publish()
+    wait(23h)
+    expect has_body(film.send("a", "S1"), 201, first.bytes())
+    wait(2h)
+    expect is_refused(film.send("a", "S1"), 409, "published")
+  })
+}
+
+test "an upload that's cut off doesn't use up its key" {
+  with_server(() => {
+    film = draft()
+    path = "{film.channel("solo")}?azimuth=0&offset=0"
+    head = request_head(film.ann.with_header("idempotency-key", "a"), "PUT", path, 4)
+    _ = write("cut", head + "S1", 1s)
+    close("cut")
+    expect film.send("a", "S2").status() == 201 and film.solo() == "S2"
+  })
+}
+
+test "a repeat that outlasts its key or its 8 hours gets 503, and changes nothing" {
+  set_time_limit(120s)
+  (age, sample_count) = each((23h, 100), (1s, 1_000))
+  with_server(() => {
+    film = draft()
+    _ = film.send("a", "S1".repeat(sample_count))
+    _ = film.send("b", "S2")
+    wait(age)
+    path = "{film.channel("solo")}?azimuth=0&offset=0"
+    keyed = film.ann.with_header("idempotency-key", "a")
+    var replies = write("slow", request_head(keyed, "PUT", path, 2 * sample_count), 1s)
+    while replies[0].end is :gave_up { replies = write("slow", "S1", 55s) }
+    expect replies[0].status() == 503 and replies[0].contains("the upload took too long")
+    expect film.solo() == "S2"
   })
 }
 

@@ -53,7 +53,8 @@ def check():
     piece = post("/pieces", {"title": "Drone", "sample_rate": 48000, "sample_format": "f32le"})["id"]
     drone = f"/pieces/{piece}/channels/drone?azimuth=0&offset=0"
     assert call("PUT", drone, b"", content_length=CHANNEL_SIZE + 4).status == 413
-    assert call("PUT", drone, channel_blocks(), content_length=CHANNEL_SIZE).status == 201
+    for _ in ["the upload", "its repeat"]:
+        assert call("PUT", drone, channel_blocks(), content_length=CHANNEL_SIZE, idempotency_key="a").status == 201
 
     # On one speaker, the file is an RF64 header and then the channel.
     wav = wav_for(piece, 1)
