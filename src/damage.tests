@@ -1,4 +1,4 @@
-// Channels whose bytes have been changed on the disk.
+// Channels whose files have been changed or lost on the disk.
 import random
 import tasks
 import server/scenarios {
@@ -6,8 +6,8 @@ import server/scenarios {
   set_disk_fault, start, wait, write_file,
 }
 import ./helpers {
-  Film, add_piece, add_venue, checksums_path, file_path, get_range, has_body, has_files_for, noise,
-  samples_path, sign_up, upload, with_server,
+  Film, add_piece, add_venue, checksums_path, file_id, file_path, get_range, has_body,
+  has_files_for, noise, samples_path, sign_up, upload, with_server,
 }
 
 with scenarios
@@ -62,6 +62,48 @@ test "the current file names a damaged channel, until it's restored" {
 
     change_byte(samples_path(film.piece, "centre"), 1)
     expect has_body(film.tom.get(film.address()), 200, "L1R1C1B1\0\0\0\0")
+  })
+}
+
+type Mishap = removed | cut | made_a_folder | denied
+
+// `kept` is what's left of a file that's cut.
+fn Mishap.befall(self, path: Str, kept: [u8]) {
+  match self {
+    :removed => remove_file(path)
+    :cut => write_file(path, kept)
+    :made_a_folder => {
+      remove_file(path)
+      main_host().edit_disk(disk => { disk.folders[path] = true })
+    }
+    :denied => main_host().edit_disk(disk => disk.denied.push(path))
+  }
+}
+
+fn restore(path: Str, samples: [u8]) {
+  main_host().edit_disk(disk => {
+    _ = disk.folders.swap_remove(path)
+    disk.denied.clear()
+  })
+
+  write_file(path, samples)
+}
+
+test "a channel that's missing, short or unreadable is named at every address, until it's restored" {
+  mishap = each(Mishap.all)
+  with_server(() => {
+    film = Film.stereo()
+    (tom, left) = (film.tom, file_id(film.piece, "left"))
+    mishap.befall(samples_path(film.piece, "left"), "L")
+    fixed = film.plan().text_at("raw.path")
+    for path in [film.address("raw"), film.address("wav"), fixed, film.channel("left")] {
+      since = checkpoint()
+      expect is_refused_as_damaged(tom.get(path), "left") and since.was_logged(left)
+    }
+
+    expect has_body(tom.get(film.channel("right")), 200, "R1")
+    restore(samples_path(film.piece, "left"), "L1")
+    expect has_body(tom.get(film.address()), 200, "L1R1")
   })
 }
 
