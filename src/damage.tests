@@ -201,6 +201,98 @@ test "whatever the damage, a download has the uploaded samples or fails, and spa
   })
 }
 
+test "whatever is lost of a channel, a range names it if it needs that, and otherwise works" (
+  seed: u64,
+  has_checksums: Bool,
+) {
+  set_time_limit(120s)
+  var rng = random.new(seed)
+  size = 2 * sample_counts[rng.below(sample_counts.size)]
+  (names, channels) = (["left", "right"], [noise(seed, size), noise(~seed, size)])
+
+  // The right channel starts when the left one ends, so a range may need either, or both.
+  whole = List.filled_by(4 * size, at => {
+    (output, place) = (at / 2 % 2, at / 4 * 2 + at % 2)
+    channels[output].get(place - output * size) else 0
+  })
+
+  with_server(() => {
+    ann = sign_up("ann")
+    piece = add_piece(ann)
+    for n in 0..2 {
+      _ = upload(ann, piece, names[n], 30 - 60 * n, n * size / 2, channels[n])
+    }
+
+    raw = file_path(ann, piece, add_venue(ann, [30, -30]))
+    for mishap in Mishap.all {
+      (hit, kept) = (rng.below(2), rng.below(size))
+      path = samples_path(piece, names[hit])
+      mishap.befall(path, channels[hit][..kept])
+      if not has_checksums { remove_file(checksums_path(piece, names[hit])) }
+
+      // Only whole pages that have checksums can still be sent.
+      usable = if mishap is :cut and has_checksums { kept / 4_096 * 4_096 } else { 0 }
+      for longest in [4, 4_000, whole.size] {
+        from = rng.below(whole.size)
+        upto = min(from + 1 + rng.below(longest), whole.size)
+        needs_it = List.filled_by(upto - from, i => from + i).any(at => {
+          at / 2 % 2 == hit and usable <= at / 4 * 2 - hit * size < size
+        })
+
+        reply = get_range(ann, raw, "{from}-{upto - 1}")
+        expect if needs_it {
+          is_refused_as_damaged(reply, names[hit])
+        } else {
+          has_body(reply, 206, whole[from..upto])
+        }
+      }
+
+      // A whole download also makes any checksums again.
+      restore(path, channels[hit])
+      expect has_body(ann.get(raw), 200, whole)
+    }
+  })
+}
+
+test "a channel that's replaced or deleted as it's asked for isn't taken for damaged" {
+  set_time_limit(120s)
+  is_replaced = each(false, true)
+  with_server(() => {
+    film = Film.stereo()
+    film.withdraw()
+    paths = [film.channel("left"), film.address(), film.plan().text_at("raw.path")]
+    since = checkpoint()
+    (_, replies) = simulate(only: [], () => {
+      tasks.all(
+        () => if is_replaced {
+          film.upload("left", "azimuth=30", "L2")
+        } else {
+          film.remove("left")
+        },
+        () => tasks.map_index(9, i => film.ann.get(paths[i % 3])),
+      )
+    })
+
+    expect not replies.any(reply => reply.status() == 500) and not since.was_logged("damaged")
+  })
+}
+
+test "a shortage or a single failed read isn't taken for damage" {
+  fault = each(
+    "error(Disk.open, 1, failed(too_many))",
+    "error(Disk.open, 1, failed(busy))",
+    "error(Disk.open, 1, failed(other))",
+    "error(Disk.read_at_yielding, 1, failed(other))",
+  )
+  with_server(() => {
+    film = Film.stereo()
+    since = checkpoint()
+    reply = simulate(replay: fault, () => film.tom.get(film.address()))
+    expect not reply.contains("damaged_channel") and not since.was_logged("damaged")
+    expect has_body(film.tom.get(film.address()), 200, "L1R1")
+  })
+}
+
 // A piece of one channel named x, with the addresses of its raw file and of its files on the disk.
 data Solo { piece: Text, raw: Text, samples: Text, checksums: Text }
 
