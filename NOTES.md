@@ -24,6 +24,7 @@ None.
 14. A download that wget or curl resumes at a written-down address, or of a single channel, is all of
     one version or fails.
 15. An upload repeated under its key never undoes a newer one.
+16. When a channel's samples are lost, I'm told which channel.
 
 ## Other rules
 - With `JOIN_CODE` set, a request to join whose `code` isn't exactly that gets 403 `wrong_join_code`,
@@ -79,9 +80,13 @@ None.
 - Every member sees every venue. Someone else's draft gets 404, as if it didn't exist.
 - A download that has begun goes on if its venue or pins are changed or its piece is withdrawn. It
   breaks off if a channel that it still needs is replaced or deleted.
-- If a channel's file is missing from the disk, a download that needs it gets 503, and if the file
-  is too short, 500. One that has begun breaks off. What's left of the 4 KiB page that was cut can't
-  be checked, so it isn't sent, and nor is any of a short file that has no checksums yet.
+- If a channel's file is too short, what's left of the 4 KiB page that was cut can't be checked, so it
+  isn't sent, and nor is any of a short file that has no checksums yet.
+- A reply names only the first damaged channel that it needs.
+- A channel that was just replaced or deleted is never called damaged, and nor is one that can't be
+  read for want of descriptors, or because the disk is busy. An error that could be a bad sector or a
+  shortage of memory counts as damage if it comes again 100 ms later, while the folder can be opened.
+  That isn't remembered, so the next download tries afresh.
 - A range works if each sample that it needs is over 2 MiB from any damage in its own channel. The
   exception is damage from before the channel had checksums, which could be anywhere in it. All of
   that channel fails, until it's uploaded again or its file is restored.

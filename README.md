@@ -122,10 +122,21 @@ A piece has up to 256 channels of up to 4 GiB, with offsets of up to 10^11, and 
 
 ## Damaged channels
 A download checks each 4 KiB page of a channel against a 64-bit checksum (XXH64) before it sends any
-of it. If one has changed on the disk, the download gets 500 `damaged_channel`, with the name in
-`channel`, or breaks off if it has begun. The log names the file. Upload the channel again, or restore
-the file, and the same addresses work as before. This guards against accidents, and not against
-someone who can rewrite the checksums too.
+of it. If one has changed on the disk, or the channel's file is missing, short or unreadable, the
+download gets 500 `damaged_channel`, with the name in `channel`, or breaks off if it has begun. The log
+names the file. Upload the channel again, or restore the file, and the same addresses work as before.
+This guards against accidents, and not against someone who can rewrite the checksums too.
+
+If a download keeps breaking off, resuming one at the arrangement's `path` names the channel. This
+resumes until it gets that reply, and prints it:
+
+```sh
+path=$(api /pieces/$piece/venues/$venue | field '["wav"]["path"]')
+resume() { api $path -r "$(wc -c < part.wav)-" "$@"; }
+: > part.wav
+while resume -f >> part.wav; [ $? = 18 ]; do :; done   # 18 means that it broke off
+resume                                                 # {"error":"damaged_channel",…,"channel":"left"}
+```
 
 A channel that has no checksums, because it's older than they are or they've been lost, is read
 through once by the first download that needs it, and compared with the `sha256` of its upload. That
@@ -223,6 +234,7 @@ from a given piece, venue, pins and range. That a request is given the right one
 - That an upload is refused if its headers say that it's part of a file, compressed or a form, if it
   begins as an audio file, has an unknown parameter or is too late, and that it then leaves no file.
 - That damage is found and named, in new channels and older ones, and spares the ranges away from it.
+  So is a file that's missing, short or unreadable, but not one that an edit has just removed.
   test/checking.py tests that a range reads little, and an older channel is read through only once.
 - Reading `JOIN_CODE`, the limit on guesses, and that the code is in no reply or log.
 - That all of a closed account goes. slow/close_account.py, which is run by hand, closes the largest

@@ -13,7 +13,7 @@ import server/http
 import server/mailbox
 import ./checksums { entries_size, entry_size, page_size, Summer }
 import ./piece { SampleFile }
-import ./sample_files { block_size, checksums_path, path_of, read_unchecked }
+import ./sample_files { Lost, block_size, checksums_path, path_of, read_unchecked }
 
 // `size` bytes of a file, from the start of a page.
 pub data Pages { file: SampleFile, first: Size, size: Size }
@@ -27,7 +27,14 @@ pub fn add_upkeep(edit router: http.Router<Text>) {
     // The entries that couldn't be saved, so that a full disk doesn't stop a concert.
     var unsaved = Map<Text, List<u8>>()
     while mailbox.receive(Rebuilder) is some((ticket, pages)) {
-      Rebuilder.reply(ticket, answer(pages, edit unsaved) catch e { :failed(e) })
+      found = answer(pages, edit unsaved) catch e {
+        match e {
+          Lost(_) => :damaged
+          error.Error(failure) => :failed(failure)
+        }
+      }
+
+      Rebuilder.reply(ticket, found)
     }
   })
 }
@@ -92,7 +99,7 @@ fn Pages.entries_in(self, all: [u8]) -> List<u8> {
 
 fn damage_note(file: SampleFile) -> Text {
   found = file_details.metadata(path_of(file.id), follow: true) catch e { fail e.error() }
-  details = found else fail sample_files.gone()
+  details = found else fail Lost {}
   "damaged as of {details.changed}\n"
 }
 

@@ -277,12 +277,22 @@ test "a channel that's replaced or deleted as it's asked for isn't taken for dam
   })
 }
 
+test "a channel on a bad sector is named" {
+  faults = List.filled_by(2, n => "error(Disk.read_at_yielding, {n + 1}, failed(other))")
+  with_server(() => {
+    film = Film.stereo()
+    reply = simulate(replay: faults.join(", "), () => film.tom.get(film.address()))
+    expect is_refused_as_damaged(reply, "left")
+  })
+}
+
 test "a shortage or a single failed read isn't taken for damage" {
   fault = each(
     "error(Disk.open, 1, failed(too_many))",
     "error(Disk.open, 1, failed(busy))",
     "error(Disk.open, 1, failed(other))",
     "error(Disk.read_at_yielding, 1, failed(other))",
+    "error(Disk.open, 1, failed(other)), error(Disk.open, 2, failed(other))",
   )
   with_server(() => {
     film = Film.stereo()
@@ -334,10 +344,10 @@ test "an older channel that's missing or short answers as any other does, until 
     ann = sign_up("ann")
     solo = add_old_solo(ann, noise(1, 10_000))
     remove_file(solo.samples)
-    expect ann.get(solo.raw).status() == 503
+    expect is_refused_as_damaged(ann.get(solo.raw), "x")
     write_file(solo.samples, noise(1, 9_000))
     for reply in [ann.get(solo.raw), get_range(ann, solo.raw, "0-1")] {
-      expect reply.status() == 500 and not reply.contains("damaged_channel")
+      expect is_refused_as_damaged(reply, "x")
     }
 
     write_file(solo.samples, noise(1, 10_000))
@@ -388,10 +398,14 @@ test "whatever fails while older channels are first read, no damage is sent and 
     ann = sign_up("ann")
     solos = [add_old_solo(ann, "L1L2"), add_old_solo(ann, "L1L2")]
     change_byte(solos[1].samples, 0)
+    since = checkpoint()
     replies = simulate(() => tasks.map_index(4, i => ann.get(solos[i % 2].raw)))
+
+    // A file whose reads keep failing is unreadable, which counts as damage while it lasts.
+    was_unreadable = since.was_logged("couldn't read a channel: \"{solos[0].samples}\"")
     for i, reply in replies {
       if reply.end is :status(200) { expect i % 2 == 0 and reply.body == "L1L2" }
-      if reply.body.contains("damaged_channel") { expect i % 2 == 1 }
+      if reply.body.contains("damaged_channel") { expect i % 2 == 1 or was_unreadable }
     }
 
     expect has_body(ann.get(solos[0].raw), 200, "L1L2")

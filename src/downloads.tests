@@ -1,7 +1,7 @@
 // Downloads that take several blocks, and what may happen to their channels meanwhile.
 import server/scenarios { TestClient, remove_file, wait, write_bytes_until, write_file }
 import ./helpers {
-  add_piece, add_venue, current_path, file_path, get_range, has_body, noise, pins_json,
+  add_piece, add_venue, current_path, file_path, get_range, has_body, is_refused, noise, pins_json,
   request_head, samples_path, sign_up, upload, venue_json, with_server,
 }
 import ./sample_files { block_size }
@@ -69,7 +69,7 @@ test "a channel whose file is missing isn't served, until the file is restored" 
       current_path(piece, venue),
     ]
     remove_file(samples_path(piece, "solo"))
-    for path in paths { expect ann.get(path).status() == 503 }
+    for path in paths { expect is_refused(ann.get(path), 500, "damaged_channel") }
     write_file(samples_path(piece, "solo"), "L1L2")
     for path in paths { expect ann.get(path).body == "L1L2" }
   })

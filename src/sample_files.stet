@@ -148,8 +148,18 @@ pub spec fn holds(file: SampleFile, contents: [u8]) -> Bool {
   every path_of(id) returned path { id != file.id or io.holds(path.display(), contents) }
 }
 
-// A channel whose samples have changed on the disk.
+// A file that's missing, short or can't be read.
+pub data Lost {}
+
+// A channel whose samples have been changed or lost on the disk.
 pub data Damaged { name: Text, file_id: Text }
+
+// A file is removed only after the change that takes it out of its piece. So if no piece has it,
+// the channel has just been replaced or deleted, and this fails with 503.
+fn blame(name: Str, file: SampleFile) -> Damaged {
+  if not database.state().uses_file(file.id) { fail error.unavailable("a channel's file is gone") }
+  Damaged { name, file_id: file.id }
+}
 
 // Answers the download with 500, or breaks it off if it has begun. The library's own replies can't
 // name the channel at that status.
@@ -162,7 +172,7 @@ pub fn Damaged.report(self, edit out: http.Stream) {
   out.send(http.json(500, body.finish()))
 }
 
-// Returns these bytes of the named channel's file, unless a page that they're in is damaged.
+// Returns these bytes of the named channel's file, unless a page of theirs is damaged or lost.
 pub fn read(name: Str, file: SampleFile, from: Size, upto: Size) -> List<u8> {
   require from < upto <= file.size
   claim never uses files except [files.read]
@@ -187,17 +197,15 @@ pub fn read(name: Str, file: SampleFile, from: Size, upto: Size) -> List<u8> {
 
   first_page = from / page_size
   start = first_page * page_size
-  pages = read_unchecked(file, start, min(upto.round_up(page_size), file.size))
-  if not checksum_files.are_intact(file, first_page, pages) {
-    fail Damaged { name, file_id: file.id }
+  pages = read_unchecked(file, start, min(upto.round_up(page_size), file.size)) catch Lost(_) {
+    fail blame(name, file)
   }
 
+  if not checksum_files.are_intact(file, first_page, pages) { fail blame(name, file) }
   copy pages[from - start..upto - start]
 }
 
-pub fn gone() -> error.Error { error.unavailable("a channel's file is gone") }
-
-// This fails with 503 if the file has been removed, as it may be while a download is under way.
+// This fails with `Lost`, unless the trouble is one that passes, such as too many open files.
 pub fn read_unchecked(file: SampleFile, from: Size, upto: Size) -> List<u8> {
   require from < upto
   claim never uses files except [files.read]
@@ -208,13 +216,27 @@ pub fn read_unchecked(file: SampleFile, from: Size, upto: Size) -> List<u8> {
   }
 
   var bytes = List.filled(upto - from, u8(0))
-  count = io.open(path_of(file.id)).read_at(from, edit bytes) catch e {
-    if e.reason is :missing { fail gone() }
-    fail e.error()
+  path = path_of(file.id)
+  count = io.open(path).read_at(from, edit bytes) catch e {
+    if e.reason is :other {
+      // A bad sector and a shortage of memory both give this. The file is only to blame if it fails
+      // again, once its folder can be opened.
+      _ = tasks.sleep(100ms)
+      _ = io.open(settings.Given<Folders>.get().samples) catch outage { fail outage.error() }
+      io.open(path).read_at(from, edit bytes) catch again { fail as_lost(again) }
+    } else {
+      fail as_lost(e)
+    }
   }
 
-  if count < bytes.size { fail error.other("a channel's file is shorter than it was") }
+  if count < bytes.size { fail Lost {} }
   bytes
+}
+
+fn as_lost(failure: io.Error) -> Lost {
+  if failure.reason.is_transient() or failure.reason is :canceled { fail failure.error() }
+  if failure.reason is not :missing { Log.line("couldn't read a channel: {failure}") }
+  Lost {}
 }
 
 // Adds the whole file to a download, a block at a time.

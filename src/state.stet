@@ -143,9 +143,11 @@ pub fn State.abandon_upload(edit self, edit tx: Tx, file_id: Text) {
   @remove_if_unused(edit tx, file_id)
 }
 
+pub fn State.uses_file(self, file_id: Str) -> Bool { @pieces.count_by(it => it.file, file_id) > 0 }
+
 // Each member's removals are queued apart, so a long backlog holds up nobody else's.
 fn State.remove_if_unused(self, edit tx: Tx, file_id: Str) {
-  if @pieces.count_by(it => it.file, file_id) == 0 { Removals {}.add(edit tx, tx.user_id, file_id) }
+  if not @uses_file(file_id) { Removals {}.add(edit tx, tx.user_id, file_id) }
 }
 
 pub State is saved_state.Stored {
