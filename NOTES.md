@@ -82,6 +82,8 @@ None.
   breaks off if a channel that it still needs is replaced or deleted.
 - If a channel's file is too short, what's left of the 4 KiB page that was cut can't be checked, so it
   isn't sent, and nor is any of a short file that has no checksums yet.
+- The search at a start only finds files that are missing, which includes a link that leads nowhere.
+  Other damage shows at a download. A file that can't be looked up gets a line that says why.
 - A reply names only the first damaged channel that it needs.
 - A channel that was just replaced or deleted is never called damaged, and nor is one that can't be
   read for want of descriptors, or because the disk is busy. An error that could be a bad sector or a

@@ -13,9 +13,8 @@ a speaker.
     tmp/main
 
 It listens on `HOST` (127.0.0.1) and `PORT` (8080), and keeps its data in the folder `DATA` (data).
-The samples are plain files in DATA/channels, and their checksums are in DATA/checksums, so back
-those up along with the store. If `JOIN_CODE` is set, only people who know it can join. Without it,
-anyone who can reach the server can.
+If `JOIN_CODE` is set, only people who know it can join. Without it, anyone who can reach the server
+can.
 
 In another shell, this puts two channels of two samples each on a venue's three outputs:
 
@@ -83,6 +82,25 @@ removed.
 
 Once this version has saved a channel, a venue or a pin, earlier ones may refuse the data. So take a
 backup before upgrading, if you might go back.
+
+## Backing up and restoring
+The store alone has no samples. They're plain files in DATA/channels, with their checksums in
+DATA/checksums. So a tool that only copies the store, such as the one that the server's log suggests,
+isn't enough. And a copy that's made while the server runs can lose a channel that's replaced
+meanwhile, whichever part is copied first.
+
+To back up, **stop the server, and copy all of `DATA`** to a new folder. Then start it again. The `-L`
+also copies any subfolder that's linked to another disk.
+
+    cp -RLp data backup
+
+To restore, stop the server, put a copy of the whole backup in place of `DATA`, and start it.
+
+    mv data data.old && cp -Rp backup data
+
+Soon after any start, the log has a line for each channel whose file is missing, with the piece's id
+and the file's name in DATA/channels. Nothing is removed, so restore that file or upload the channel
+again. Downloading the piece gives the channel's name.
 
 ## Routes
 All but `/join`, `/login` and `/healthz` need the token that joining or logging in returns.
@@ -236,6 +254,7 @@ from a given piece, venue, pins and range. That a request is given the right one
 - That damage is found and named, in new channels and older ones, and spares the ranges away from it.
   So is a file that's missing, short or unreadable, but not one that an edit has just removed.
   test/checking.py tests that a range reads little, and an older channel is read through only once.
+- That the steps for a backup work (test/backup.py), and that each missing file is logged at a start.
 - Reading `JOIN_CODE`, the limit on guesses, and that the code is in no reply or log.
 - That all of a closed account goes. slow/close_account.py, which is run by hand, closes the largest
   one while another member works.

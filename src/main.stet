@@ -18,6 +18,7 @@ import ./channels
 import ./checksum_files { Rebuilder }
 import ./concerts
 import ./join_code { JoinCode }
+import ./missing_files
 import ./pieces
 import ./pins
 import ./privacy
@@ -54,6 +55,7 @@ fn add_routes(edit router: http.Router<Text>) {
   concerts.add_routes(edit router)
   sample_files.add_upkeep(edit router)
   checksum_files.add_upkeep(edit router)
+  missing_files.add_upkeep(edit router)
   router.health("/healthz", () => true)
 }
 
