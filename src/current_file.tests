@@ -16,6 +16,11 @@ fn name_of(reply: Reply) -> Text {
   encoded?.percent_decode() else panic("the download has no name")
 }
 
+// The name that curl saves.
+fn plain_name_of(reply: Reply) -> Text {
+  reply.header("content-disposition").split('"').get(1) else panic("the download has no name")
+}
+
 fn Film.rename_venue(self, name: Str) {
   venue = hall_json(hall()).replace(`"Hall"`, json.quote(name))
   expect @tom.put("/venues/{@venue}", venue).status() == 200
@@ -87,6 +92,28 @@ test "the name has the same characters replaced as a single channel's" {
     channel = name_of(film.ann.get("/pieces/{film.piece}/channels/{odd.percent_encode()}"))
     expect channel == "a__\u{200d}_\"; %41:ß.raw"
     expect name_of(film.ann.get(film.address())) == channel.replace(".raw", " - ______.raw")
+  })
+}
+
+test "curl's name has six digits of the full name's hash, if the two differ" {
+  cases = [
+    ("Дождь", "wav", "_____ - Hall-3719db.wav"),
+    ("Ветер", "wav", "_____ - Hall-368480.wav"),
+    ("Ann's Study #1", "raw", "Ann_s Study _1 - Hall-3e6950.raw"),
+    ("Film", "wav", "Film - Hall.wav"),
+    ("Ebbe/Flut", "wav", "Ebbe_Flut - Hall.wav"),
+  ]
+  with_server(() => {
+    film = Film()
+    for (title, ending, plain_name) in cases {
+      reply = film.tom.get(film.titled(title).address(ending))
+      expect plain_name_of(reply) == plain_name
+      expect name_of(reply) == "{title.replace("/", "_")} - Hall.{ending}"
+    }
+
+    film.withdraw()
+    film.upload("ß", "azimuth=0", "S1")
+    expect plain_name_of(film.ann.get(film.channel("ß".percent_encode()))) == "_.raw"
   })
 }
 

@@ -82,6 +82,22 @@ def check_resuming():
         saved.unlink()
 
 
+def check_names():
+    os.mkdir("downloads")
+    for title, ending in [("Дождь", "wav"), ("Ветер", "wav"), ("Ann's Study #1", "raw"), ("Film", "wav")]:
+        path = f"{publish(title)}/venues/{hall}/file.{ending}"
+        assert start("curl", path, "-fOJ", "--output-dir", "downloads").wait() == 0, title
+        if title == "Дождь":
+            assert start("wget", path, "--content-disposition", "-P", "downloads").wait() == 0
+    assert set(os.listdir("downloads")) == {
+        "_____ - Hall-3719db.wav",
+        "_____ - Hall-368480.wav",
+        "Ann_s Study _1 - Hall-3e6950.raw",
+        "Film - Hall.wav",
+        "Дождь - Hall.wav",
+    }, os.listdir("downloads")
+
+
 if not (shutil.which("wget") and shutil.which("curl")):
     Path(os.environ["SKIP_FILE"]).write_text("it needs wget and curl")
     sys.exit(0)
@@ -93,6 +109,7 @@ try:
     speakers = [{"name": "L", "azimuth": 30}, {"name": "R", "azimuth": -30}]
     hall = json.loads(call(tom, "POST", "/venues", {"name": "Hall", "outputs": speakers}))["id"]
     check_resuming()
+    check_names()
 finally:
     server.kill()
     server.wait()
