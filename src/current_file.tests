@@ -1,5 +1,7 @@
 // The addresses file.raw and file.wav, which give a piece's file as it's arranged at the time.
+import codec
 import json
+import sha256
 import server/scenarios { Reply, anonymous, kill, start }
 import ./helpers {
   Film, add_piece, get_range, hall, hall_json, has_body, is_refused, with_server, without_kinds,
@@ -115,6 +117,49 @@ test "curl's name has six digits of the full name's hash, if the two differ" {
     film.upload("ß", "azimuth=0", "S1")
     expect plain_name_of(film.ann.get(film.channel("ß".percent_encode()))) == "_.raw"
   })
+}
+
+// Letters that curl's name keeps, that only the full name keeps, and that neither does.
+const letters = ["a", "_", ".", " ", "ß", "Д", "🎻", "'", "\"", ";", "%", "/", "\n"]
+
+type Letter = Int where 0 <= it < letters.size
+
+test "files that browsers save under different names get different ones from curl too" (
+  shared_start: Text,
+  ends: [Letter; 4],
+  is_wav: Bool,
+) {
+  set_time_limit(120s)
+  ending = if is_wav { "wav" } else { "raw" }
+  with_server(() => {
+    film = Film()
+    film.rename_venue("Hall {letters[ends[0]]}")
+    replies = ends.map(end => {
+      film.tom.get(film.titled(shared_start.first_bytes(118) + letters[end]).address(ending))
+    })
+
+    for first in replies {
+      for second in replies {
+        expect (plain_name_of(first) == plain_name_of(second))
+          == (name_of(first) == name_of(second))
+      }
+    }
+
+    usual = film.tom.get(film.plan().text_at("{ending}.path"))
+    for reply in replies {
+      (plain, full) = (plain_name_of(reply), name_of(reply))
+      digits = codec.hex(sha256.sha256(full)).first_bytes(6)
+      expect plain == full
+        or (plain.ends_with("-{digits}.{ending}") and plain.size == full.char_count() + 7)
+      expect other_headers(reply) == other_headers(usual)
+    }
+  })
+}
+
+fn other_headers(reply: Reply) -> List<Text> {
+  varying = ["content-disposition:", "date:", "etag:"]
+  lines = reply.header_text.lines().filter(line => not varying.any(name => line.starts_with(name)))
+  lines.map(line => copy line).sorted()
 }
 
 test "an arrangement's path is still named for its fingerprint" {
