@@ -45,9 +45,14 @@ curl -fOJ -H "Authorization: Bearer $token" $site/pieces/$piece/venues/$venue/fi
 ```
 
 The name is the piece's title and the venue's name, each cut to 120 bytes. A slash, a backslash, a
-control character or one that hides text becomes `_`. curl also gets `_` for letters such as `ß`,
-which browsers and `wget --content-disposition` keep, and it needs `--clobber` to replace an earlier
-download.
+control character or one that hides text becomes `_`. That's the full name, which browsers and
+`wget --content-disposition` get.
+
+curl also gets `_` for letters such as `ß`, and for most punctuation. Where its name differs from the
+full one, it has `-` and six digits before its ending, so `Дождь - Hall.wav` is saved as
+`_____ - Hall-3719db.wav`. They're the first six lowercase hex digits of the SHA-256 of the full name
+in UTF-8. Equal full names still collide, as when two pieces have one title. curl needs `--clobber`
+to replace an earlier download, and would then replace one piece with the other.
 
 An edit changes the bytes at this address, and at a single channel's. So at those, any `Range` but
 `bytes=0-` gets 409 `cannot_resume`, unless it comes with `If-Range` or `If-Match`. wget and curl send
@@ -194,7 +199,8 @@ from a given piece, venue, pins and range. That a request is given the right one
 - **Downloads.** A range of a file is sent as exactly those bytes, so ranges of the same file join. If
   it breaks off, the bytes so far are right. A single channel's download, if it completes, is that
   channel's file from start to end.
-- **`file.raw` and `file.wav`.** The download's name has at most 255 bytes. The rule for ranges there
+- **`file.raw` and `file.wav`.** The download's full name has at most 248 bytes, which leaves room
+  for curl's digits. The rule for ranges there
   allows one only if the request has the file's `ETag`. That both addresses use that rule is only
   tested.
 - **Reading the disk.** A read gives bytes that the channel's file really has, or fails, so a file

@@ -1,6 +1,8 @@
 // The routes that arrange a piece for a venue, and serve its file.
+import codec
 import error
 import json { Json }
+import sha256
 import server/http { Request, SignedIn }
 import server/verbs { Verbs }
 import ./access
@@ -146,13 +148,45 @@ fn download_current(
 }
 
 const max_name_part_bytes = 120
+const hash_digits = 6
 
 // The library then replaces slashes and the like, as it does in the name of a single channel.
 fn download_name(title: Str, venue: Str, container: Container) -> Text {
-  claim result.size <= 255  // It fits on a disk.
+  claim result.size + 1 + hash_digits <= 255  // It fits on a disk, even with curl's ending.
 
   "{title.first_bytes(max_name_part_bytes)} - {venue.first_bytes(max_name_part_bytes)}.{container.name}"
 }
+
+// The library gives browsers the full name, and curl a plain one with `_` for most other letters.
+// Where it has lost some, a hash of the full name keeps it apart from others.
+fn download_head(container: Container, name: Str) -> http.Response {
+  usual = http.user_file_download(container.media_type, name, [])
+  disposition = usual.get_header("content-disposition") else panic("a download has a name")
+  [start, plain, rest] = disposition.split('"').list() else panic("only the plain name is quoted")
+  full = rest.cut_last('\'').1?.percent_decode() else panic("the full name comes last")
+  if plain == full { return usual }
+
+  // The library's response doesn't let the two names be set apart, so this makes one like it.
+  var head = http.bytes(200, container.media_type, [])
+  for header in guarding_headers {
+    if usual.get_header(header) is some(value) {
+      head.set_header(http.HeaderToSet.of(header), value)
+    }
+  }
+
+  digits = codec.hex(sha256.sha256(full)).first_bytes(hash_digits)
+  stem = plain.trim_suffix(".{container.name}")
+
+  // allow(refused): these are the library's escaped names, and were split at their only quotes
+  head.header("content-disposition", "{start}\"{stem}-{digits}.{container.name}\"{rest}")
+}
+
+const guarding_headers = [
+  "cache-control",
+  "content-security-policy",
+  "referrer-policy",
+  "x-content-type-options",
+]
 
 // Whether an address always has the same bytes, or those of the current arrangement.
 type Address = fixed | current
@@ -189,7 +223,7 @@ fn choose_answer(
 fn send(file: ConcertFile, name: Str, address: Address, request: Request, edit out: http.Stream) {
   size = file.size()
   version = http.Version { tag: file.fingerprint(), size }
-  head = http.user_file_download(file.container.media_type, name, [])
+  head = download_head(file.container, name)
     .header("etag", version.etag())
     .header("accept-ranges", "bytes")
   match choose_answer(request, version, address) {
