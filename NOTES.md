@@ -1,7 +1,9 @@
 # Notes
 
 ## Open questions about the spec
-None.
+- Should a single channel refuse a `Range` that comes with `If-Range` or `If-Match`? It has no `ETag`, so
+  it's sent whole, as a file is for an outdated `If-Range`. wget sends neither header by itself, but if
+  it's told to, it can join two versions in both cases, against rule 14. README.md warns of that.
 
 ## Rules that must always hold
 1. My samples reach the loudspeaker exactly as I uploaded them, and everything else is silence.
@@ -107,5 +109,4 @@ None.
   Members are trusted, so it doesn't count until then.
 - On a full disk an upload gets 507, but a composer can still withdraw a piece and delete channels,
   as far as the store's small reserve allows.
-- A single channel has no `ETag` and is only sent whole, even for a `Range` with `If-Range` or
-  `If-Match`.
+- A single channel is always sent whole, since it could be replaced between two ranges.

@@ -61,7 +61,8 @@ download that's begun at the arrangement's `path` can be resumed, as by `curl -C
 
 A client that sends the file's `ETag` in one of those headers gets its range, for as long as that's
 the current file. After an edit, `If-Match` gets 412, and `If-Range` gets the whole new file. So don't
-give wget an `If-Range`, since it would add the end of that file to whatever it had.
+give wget an `If-Range`, since it would add the end of that file to whatever it had. A single channel
+has no `ETag` and is sent whole, so give wget neither header there.
 
 ## Subwoofers and pins
 A channel and a speaker each have a `kind`, which is `main` unless it's given as `sub`. A channel only
@@ -200,9 +201,8 @@ from a given piece, venue, pins and range. That a request is given the right one
   it breaks off, the bytes so far are right. A single channel's download, if it completes, is that
   channel's file from start to end.
 - **`file.raw` and `file.wav`.** The download's full name has at most 248 bytes, which leaves room
-  for curl's digits. The rule for ranges there
-  allows one only if the request has the file's `ETag`. That both addresses use that rule is only
-  tested.
+  for curl's digits. The rule for ranges there allows one only if the request has the file's `ETag`.
+  That both addresses use that rule is only tested.
 - **Reading the disk.** A read gives bytes that the channel's file really has, or fails, so a file
   that has been cut short is never padded. Working out which samples a range needs gives none that it
   doesn't play. That the range then reads little else is only tested.
