@@ -1,63 +1,95 @@
 # Notes
 
-## Open questions about the spec
-- Should a single channel refuse a `Range` that comes with `If-Range` or `If-Match`? It has no `ETag`, so
-  it's sent whole, as a file is for an outdated `If-Range`. wget sends neither header by itself, but if
-  it's told to, it can join two versions in both cases, against rule 14. README.md warns of that.
-
 ## Rules that must always hold
-1. My samples reach the loudspeaker exactly as I uploaded them, and everything else is silence.
+1. Every sample that I download is exactly the one that was uploaded, and everything else is silence,
+   or the download fails. When a channel's samples are lost, I'm told which channel.
 2. My channels keep their timing, to the sample.
 3. Every channel gets a speaker of its own, or I'm told why there's no file. A pinned channel plays
    on the speaker that I chose, and any other on a speaker of its own kind.
 4. No other choice that keeps the pins and kinds would change the directions less in total.
 5. Ranges that I download separately join into the same bytes as a full download, even if someone
-   edits the piece or the venue meanwhile.
-6. Nobody else can change my piece or my venue, or see my piece before I publish it.
-7. An upload that was acknowledged is never lost, and it's stored only once, however many venues
+   edits the piece or the venue meanwhile. At any address, a download that wget or curl resumes, by
+   the requests that it makes by itself, is all of one version or fails.
+6. The address that I wrote down gives the file as it's arranged when I ask, or tells me why there
+   is none.
+7. Nobody else can change my piece, my venue or its pins. Nobody else can see my piece before I
+   publish it, and pins never give it away.
+8. An upload that was acknowledged is never lost, and it's stored only once, however many venues
    play it.
-8. Every sample that I download is the one that was uploaded, or the download fails.
-9. A refused upload leaves my piece as it was, and no file behind.
+9. A refused upload leaves my piece as it was, and no file behind. One that's repeated under its key
+   never undoes a newer one.
 10. With a join code set, nobody becomes a member without it.
-11. Only I can change my venue's pins, and they never give away a draft.
-12. The address that I wrote down gives the file as it's arranged when I ask, or tells me why there
-    is none.
-13. The paths that I already have give the same answers as before.
-14. A download that wget or curl resumes at a written-down address, or of a single channel, is all of
-    one version or fails.
-15. An upload repeated under its key never undoes a newer one.
-16. When a channel's samples are lost, I'm told which channel.
+11. Data that an older version stored keeps its addresses and bytes.
 
 ## Other rules
+These are the ones that neither SPEC.md nor README.md gives.
+
+### Members
 - With `JOIN_CODE` set, a request to join whose `code` isn't exactly that gets 403 `wrong_join_code`,
-  whatever else is wrong with it. The code appears in no reply or log. An empty setting stops the
-  server from starting, and without the setting anyone may join. Logging in never needs the code.
+  whatever else is wrong with it. The code appears in no reply or log, and logging in never needs it.
+  An empty setting stops the server from starting.
 - An address may try to join 600 times at once, and 600 more each hour, counting wrong codes. Past
   that it gets 429, even with the right code.
-- Any member may both upload pieces and register venues.
+- Any member may both upload pieces and register venues, and sees every venue. Someone else's draft
+  gets 404, as if it didn't exist.
+- A member may have 300 requests open at once.
+- Closing an account deletes its pieces, even published ones, and its venues. The largest account's
+  pieces take seconds to go, and their files take minutes.
+
+### Edits and uploads
+- The last edit wins, unless it's a repeat under an `idempotency-key`. A `PUT` ignores `If-Match` and
+  `If-None-Match`.
+- A title has up to 200 characters, and the name of a channel, a speaker or a venue up to 100. A
+  longer one gets 400.
+- A kind is exactly `main` or `sub`, and anything else gets 400, even an empty one or a null. Left
+  out, it's `main`, even when a channel is replaced. So is all that was stored before kinds.
+- An upload has to be one or more whole samples, and has to give its azimuth and offset. Any
+  parameter but those, the elevation and the kind gets 400, which names the first such one.
+- An upload can't be resumed or sent in parts: one with a `Content-Range` gets 400. One that has a
+  `Content-Encoding` such as gzip, or is a multipart form, gets 415.
+- A body that begins as an audio file is refused as soon as that shows, before the check for whole
+  samples.
+- An upload may take 8 hours. One that takes longer gets 503.
+- An upload under a used key is answered once all of it has arrived, and only a bad name or parameter
+  is refused sooner. So a repeat gets the first reply even if the disk or the piece is full, or the
+  piece has been published or deleted. If the key expires as the repeat arrives, it gets 503.
+- A repeat has to spell its address and parameters as the first request did, in the same order.
+- An upload that would pass the member's quota is refused with 409, once all of it has arrived.
+  Members are trusted, so it doesn't count until then.
+- On a full disk an upload gets 507, but a composer can still withdraw a piece and delete channels,
+  as far as the store's small reserve allows.
+- A deleted or replaced channel's file leaves the disk within moments. One whose upload was cut off by
+  a crash may stay for 9 hours.
+
+### Arranging
+- A piece with no channels can't be published or arranged. A composer can arrange their own draft.
 - A change of direction is the angle on the sphere. It's rounded to a millionth of a degree, and so
   are the two directions before it's measured. Distance isn't used.
+- The least total stands, even where it puts two neighbors the wrong way round, as it can off the
+  horizon.
 - Where swapping the speakers of two unpinned channels of one kind would leave the total the same,
   the larger of their two changes is kept as small as it can be. Other ties go by the order of the
   outputs and the order in which the channels were added. So uploading the same channels in another
   order can change one.
-- The least total stands, even where it puts two neighbors the wrong way round, as it can off the
-  horizon.
-- Where its speakers stand never makes a venue unsuitable. Only having too few free ones of a kind
-  does. The message counts the unpinned channels and speakers of each kind that's short.
-- A kind is exactly `main` or `sub`, and anything else gets 400, even an empty one or a null. Left
-  out, it's `main`, even when a channel is replaced. So is all that was stored before kinds.
+- An arrangement, or its file at any address, is refused with `no_channels`, then `broken_pin`, then
+  `unsuitable_venue`. That last one counts the unpinned channels and free speakers of each kind
+  that's short. Where its speakers stand never makes a venue unsuitable.
+
+### Pins
 - A `PUT` of pins is refused with 404, then 403, then 400. A repeat under an `idempotency-key` also
   gets 404 once the piece is hidden. Of two pins with the same channel or speaker, the later is bad.
 - A `DELETE` of pins gets 404 only if the venue doesn't exist. Its technician gets 204 whatever the
   piece, and anyone else 403. It waits for the disk even if there were none, so its time doesn't tell
   a withdrawn piece from a deleted one.
-- Pins follow names, and outlast restarts, withdrawing and replacing a channel. A broken pin stays in
-  the list, and works again once its names do. Pins go with their piece or their venue. Past
-  1,000 lists of them, the rest are removed in the background, and nobody can read them meanwhile.
+- Pins outlast restarts, withdrawing and replacing a channel, and a broken pin stays in the list.
+- Pins go with their piece or their venue. Past 1,000 lists of them, the rest are removed in the
+  background, and nobody can read them meanwhile.
 - Pins have no quota, since members are trusted.
-- An arrangement, or its file at any address, is refused with `no_channels`, then `broken_pin`, then
-  `unsuitable_venue`.
+
+### Downloads
+- The file starts at offset 0, so silence before the earliest channel is kept.
+- A WAV file names no speaker positions, so that players keep the venue's output order.
+- At an arrangement's `path`, a request for several ranges at once gets the whole file.
 - `file.raw` and `file.wav` have the same `ETag` as the arrangement's `path`. They heed a `Range` only
   if `If-Range` or `If-Match` is exactly that one tag. With any other that doesn't get 412, even a range
   past the end gets the whole file. Any other ending gets 404, with or without a token.
@@ -65,48 +97,21 @@
   It's also the answer to a `HEAD`, to several ranges, and to a `Range` that makes no sense.
 - If a channel is replaced or deleted before a download of `file.raw` or `file.wav` has begun, the
   answer is the file from before the edit, or whatever a new request would get.
-- The last edit wins, unless it's a repeat under an `idempotency-key`. A `PUT` ignores `If-Match` and
-  `If-None-Match`.
-- An upload under a used key is answered once all of it has arrived, and only a bad name or parameter
-  is refused sooner. So a repeat gets the first reply even if the disk or the piece is full, or the
-  piece has been published or deleted. If the key expires as the repeat arrives, it gets 503.
-- A repeat has to spell its address and parameters as the first request did, in the same order.
-- The file starts at offset 0, so silence before the earliest channel is kept.
-- An upload has to be one or more whole samples, and has to give its azimuth and offset. Any
-  parameter but those, the elevation and the kind gets 400, which names the first such one.
-- An upload can't be resumed or sent in parts: one with a `Content-Range` gets 400. One that has a
-  `Content-Encoding` such as gzip, or is a multipart form, gets 415.
-- A body that begins as an audio file is refused as soon as that shows, before the check for whole
-  samples. Channels that were stored with a header before that rule stay as they are.
-- A piece with no channels can't be published or arranged. A composer can arrange their own draft.
-- Every member sees every venue. Someone else's draft gets 404, as if it didn't exist.
 - A download that has begun goes on if its venue or pins are changed or its piece is withdrawn. It
   breaks off if a channel that it still needs is replaced or deleted.
-- If a channel's file is too short, what's left of the 4 KiB page that was cut can't be checked, so it
-  isn't sent, and nor is any of a short file that has no checksums yet.
-- The search at a start only finds files that are missing, which includes a link that leads nowhere.
-  Other damage shows at a download. A file that can't be looked up gets a line that says why.
+
+### Damage
 - A reply names only the first damaged channel that it needs.
+- A range works if each sample that it needs is over 2 MiB from any damage in its own channel. The
+  exception is damage from before the channel had checksums, which could be anywhere in it. All of
+  that channel fails, until it's uploaded again or its file is restored.
+- If a channel's file is too short, what's left of the 4 KiB page that was cut can't be checked, so it
+  isn't sent, and nor is any of a short file that has no checksums yet. Bytes that have been added to
+  the end of a file are ignored.
 - A channel that was just replaced or deleted is never called damaged, and nor is one that can't be
   read for want of descriptors, or because the disk is busy. An error that could be a bad sector or a
   shortage of memory counts as damage if it comes again 100 ms later, while the folder can be opened.
   That isn't remembered, so the next download tries afresh.
-- A range works if each sample that it needs is over 2 MiB from any damage in its own channel. The
-  exception is damage from before the channel had checksums, which could be anywhere in it. All of
-  that channel fails, until it's uploaded again or its file is restored.
 - On a full disk, checksums that were made for an older channel are kept only until the next restart.
-- At an arrangement's `path`, a request for several ranges at once gets the whole file.
-- A WAV file names no speaker positions, so that players keep the venue's output order.
-- Closing an account deletes its pieces, even published ones, and its venues. The largest account's
-  pieces take seconds to go, and their files take minutes.
-- A title has up to 200 characters, and the name of a channel, a speaker or a venue up to 100. A
-  longer one gets 400.
-- A member may have 300 requests open at once, and an upload may take 8 hours. One that takes longer
-  gets 503.
-- A deleted or replaced channel's file leaves the disk within moments. One whose upload was cut off by
-  a crash may stay for 9 hours.
-- An upload that would pass the member's quota is refused with 409, once all of it has arrived.
-  Members are trusted, so it doesn't count until then.
-- On a full disk an upload gets 507, but a composer can still withdraw a piece and delete channels,
-  as far as the store's small reserve allows.
-- A single channel is always sent whole, since it could be replaced between two ranges.
+- The search at a start only finds files that are missing, which includes a link that leads nowhere.
+  Other damage shows at a download. A file that can't be looked up gets a line that says why.
