@@ -9,7 +9,7 @@ import server/scenarios {
   set_disk_fault, start, wait, write, write_bytes,
 }
 import ./helpers {
-  add_piece, has_files_for, noise, request_head, sign_up, upload, venue_json, with_server,
+  add_piece, has_files_for, noise, request_head, seats_at, sign_up, upload, venue_json, with_server,
 }
 
 with scenarios
@@ -125,9 +125,9 @@ test "a channel's name may have 100 characters, and a longer one is told the lim
   with_server(() => {
     ann = sign_up("ann")
     piece = add_piece(ann)
-    expect upload(ann, piece, character.repeat(100).percent_encode(), 0, 0, "ab").status() == 201
+    expect upload(ann, piece, character.repeat(100), 0, 0, "ab").status() == 201
     for length in [101, 300] {
-      refusal = upload(ann, piece, character.repeat(length).percent_encode(), 0, 0, "ab")
+      refusal = upload(ann, piece, character.repeat(length), 0, 0, "ab")
       expect refusal.status() == 400 and refusal.text_at("message").contains("100 characters")
     }
 
@@ -355,7 +355,7 @@ test "once the disk is full, a composer can make room by deleting samples" {
 
     // The store's own file has some room left, so use that up too.
     main_host().edit_disk(disk => { disk.free_bytes = 0 })
-    while bo.post("/venues", venue_json("Hall", [0])).status() == 201 {}
+    while bo.post("/venues", venue_json("Hall", seats_at([0]))).status() == 201 {}
     expect upload(bo, other, "solo", 0, 0, "ab").status() == 507
 
     if clearing is :withdraw_and_delete_channel {

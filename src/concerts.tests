@@ -2,7 +2,7 @@ import tasks
 import server/scenarios { Reply, TestClient, becomes_true, count_files_containing, kill, start }
 import ./helpers {
   Film, add_piece, add_venue, current_path, file_path, get_range, hall, has_body, pins_json,
-  sign_up, upload, venue_json, with_server, without_kinds,
+  seats_at, sign_up, upload, venue_json, with_server, with_silence, without_kinds,
 }
 
 with scenarios
@@ -19,7 +19,7 @@ fn publish_duet(composer: TestClient) -> Text {
 test "an arrangement says what each output plays, and how far that has moved" {
   with_server(() => {
     (piece, tom) = (publish_duet(sign_up("ann")), sign_up("tom"))
-    plan = tom.get("/pieces/{piece}/venues/{add_venue(tom, [-45, none, 180, 20])}")
+    plan = tom.get("/pieces/{piece}/venues/{add_venue(tom, seats_at([-45, none, 180, 20]))}")
     expect plan.json_at("outputs.0")
       == `{"output":1,"speaker":"at -45","channel":"right","change":15,"pinned":false}`
     expect plan.json_at("outputs.1")
@@ -51,7 +51,7 @@ test "height counts in a change of direction" {
 test "a venue with too few speakers is unsuitable" {
   with_server(() => {
     (piece, tom) = (publish_duet(sign_up("ann")), sign_up("tom"))
-    refusal = tom.get("/pieces/{piece}/venues/{add_venue(tom, [0, none])}")
+    refusal = tom.get("/pieces/{piece}/venues/{add_venue(tom, seats_at([0, none]))}")
     expect refusal.status() == 409 and refusal.contains("unsuitable_venue")
     expect refusal.contains("the piece needs 2 mains, and 1 is free")
   })
@@ -60,17 +60,17 @@ test "a venue with too few speakers is unsuitable" {
 test "a channel plays only on a speaker of its own kind" {
   with_server(() => {
     film = Film()
-    expect film.played() == (20, "L1R1C1B1....")
+    expect film.plays(20, "L1R1C1B1....")
     address = film.plan().text_at("raw.path")
 
     film.withdraw()
     film.remove("lfe")
-    expect film.played() == (10, "L1R1C1......")
-    film.upload("lfe", "azimuth=10", "B1")
-    expect film.in_venue(without_kinds(hall())).played() == (0, "L1R1B1C1....")
+    expect film.plays(10, "L1R1C1......")
+    film.record("lfe", 10, "B1")
+    expect film.in_venue(without_kinds(hall())).plays(0, "L1R1B1C1....")
 
     expect film.ann.get(address).status() == 410
-    film.upload("lfe", "azimuth=10&kind=sub", "B1")
+    film.record("lfe", 10, "B1", kind: "sub")
     expect film.ann.get(address).status() == 200
   })
 }
@@ -84,7 +84,7 @@ test "an unsuitable venue is told each kind that it has too few of" {
       .is_unsuitable("the piece needs 3 mains, and 0 are free; it also needs 1 sub, and 0 are free")
 
     film.withdraw()
-    for name in ["lfe", "fifth"] { film.upload(name, "azimuth=0", "ab") }
+    for name in ["lfe", "fifth"] { film.record(name, 0, "ab") }
     expect film.is_unsuitable("the piece needs 5 mains, and 4 are free")
   })
 }
@@ -93,7 +93,7 @@ test "only its composer can arrange a draft, once it has a channel" {
   with_server(() => {
     (ann, tom) = (sign_up("ann"), sign_up("tom"))
     piece = add_piece(ann)
-    path = "/pieces/{piece}/venues/{add_venue(tom, [0])}"
+    path = "/pieces/{piece}/venues/{add_venue(tom, seats_at([0]))}"
     expect ann.get(path).status() == 409
     _ = upload(ann, piece, "solo", 0, 0, "ab")
     expect ann.get(path).status() == 200 and tom.get(path).status() == 404
@@ -101,13 +101,13 @@ test "only its composer can arrange a draft, once it has a channel" {
   })
 }
 
-// The duet on outputs that are right, unused and left. Each dot stands for a zero byte.
-const duet = "....L1R1..L2R2....".replace(".", "\0")
+// The duet on outputs that are right, unused and left.
+const duet = with_silence("....L1R1..L2R2....")
 
 test "the file takes a sample from each output in turn, and any range of it can be had" {
   with_server(() => {
     (piece, tom) = (publish_duet(sign_up("ann")), sign_up("tom"))
-    path = file_path(tom, piece, add_venue(tom, [-30, none, 30]))
+    path = file_path(tom, piece, add_venue(tom, seats_at([-30, none, 30])))
     whole = tom.get(path)
     expect whole.status() == 200 and whole.body == duet
     expect whole.header("accept-ranges") == "bytes"
@@ -136,7 +136,7 @@ test "a WAV file is a header, the same samples and padding, wherever it's split"
     ann = sign_up("ann")
     piece = add_piece(ann, "s24le")
     _ = upload(ann, piece, "solo", 0, 1, "abcdef")
-    plan = ann.get("/pieces/{piece}/venues/{add_venue(ann, [0])}")
+    plan = ann.get("/pieces/{piece}/venues/{add_venue(ann, seats_at([0]))}")
     (path, size) = (plan.text_at("wav.path"), plan.int_at("wav.size"))
     whole = ann.get(path)
     expect whole.header("content-type") == "audio/wav"
@@ -158,7 +158,7 @@ test "a WAV file tells a player the piece's own rate, sample size and kind of nu
   formats = [("s16le", 16, 1), ("s24le", 24, 1), ("s32le", 32, 1), ("f32le", 32, 3)]
   with_server(() => {
     ann = sign_up("ann")
-    venue = add_venue(ann, [0, none, 180])
+    venue = add_venue(ann, seats_at([0, none, 180]))
     for (sample_format, bits, code) in formats {
       for rate in [1, 44_100, 96_000, 768_000] {
         piece = add_piece(ann, sample_format, rate)
@@ -176,9 +176,9 @@ test "a WAV file tells a player the piece's own rate, sample size and kind of nu
 test "a file's address outlasts a restart, and any edit that leaves its bytes alone" {
   with_server(() => {
     (piece, tom) = (publish_duet(sign_up("ann")), sign_up("tom"))
-    venue = add_venue(tom, [-30, none, 30])
+    venue = add_venue(tom, seats_at([-30, none, 30]))
     path = file_path(tom, piece, venue)
-    _ = tom.put("/venues/{venue}", venue_json("Renamed", [-40, 180, 40]))
+    _ = tom.put("/venues/{venue}", venue_json("Renamed", seats_at([-40, 180, 40])))
     kill()
     start([])
     expect tom.get(path).body == duet
@@ -190,8 +190,8 @@ type Edit = rewire | add_output | new_samples | new_offset | new_direction | rem
 fn edit_duet(ann: TestClient, piece: Str, venue: Str, change: Edit) -> Reply {
   _ = ann.post("/pieces/{piece}/withdraw", "")
   match change {
-    :rewire => ann.put("/venues/{venue}", venue_json("Hall", [30, none, -30]))
-    :add_output => ann.put("/venues/{venue}", venue_json("Hall", [-30, none, 30, none]))
+    :rewire => ann.put("/venues/{venue}", venue_json("Hall", seats_at([30, none, -30])))
+    :add_output => ann.put("/venues/{venue}", venue_json("Hall", seats_at([-30, none, 30, none])))
     :new_samples => upload(ann, piece, "left", 30, 0, "M1M2")
     :new_offset => upload(ann, piece, "left", 30, 1, "L1L2")
     :new_direction => upload(ann, piece, "left", -90, 0, "L1L2")
@@ -205,7 +205,7 @@ test "ranges that race with an edit have the old bytes or fail, and afterward th
   change = each(Edit.all)
   with_server(() => {
     ann = sign_up("ann")
-    (piece, venue) = (publish_duet(ann), add_venue(ann, [-30, none, 30]))
+    (piece, venue) = (publish_duet(ann), add_venue(ann, seats_at([-30, none, 30])))
     path = file_path(ann, piece, venue)
     (edited, parts) = simulate(only: [], () => {
       tasks.all(
@@ -229,7 +229,7 @@ test "the current file, as it races with an edit, is the whole of the old one or
   change = each(Edit.all)
   with_server(() => {
     ann = sign_up("ann")
-    (piece, venue) = (publish_duet(ann), add_venue(ann, [-30, none, 30]))
+    (piece, venue) = (publish_duet(ann), add_venue(ann, seats_at([-30, none, 30])))
     address = current_path(piece, venue)
     resuming = ann.with_header("if-range", ann.get(address).header("etag"))
     (edited, wholes, parts) = simulate(only: [], () => {
@@ -256,7 +256,7 @@ test "whatever fails, a download that completes has the right bytes" {
   set_time_limit(120s)
   with_server(() => {
     (piece, tom) = (publish_duet(sign_up("ann")), sign_up("tom"))
-    path = file_path(tom, piece, add_venue(tom, [-30, none, 30]))
+    path = file_path(tom, piece, add_venue(tom, seats_at([-30, none, 30])))
     parts = simulate(() => tasks.map_index(3, i => get_range(tom, path, "{i * 6}-{i * 6 + 5}")))
     for i, part in parts {
       if part.end is :status(206) { expect part.body == duet[i * 6..i * 6 + 6] }
@@ -272,8 +272,8 @@ test "samples are stored once and never combined, and go with their piece or the
     (ann, tom) = (sign_up("ann"), sign_up("tom"))
     piece = publish_duet(ann)
     paths = [
-      file_path(tom, piece, add_venue(tom, [30, -30])),
-      file_path(tom, piece, add_venue(tom, [-30, 30])),
+      file_path(tom, piece, add_venue(tom, seats_at([30, -30]))),
+      file_path(tom, piece, add_venue(tom, seats_at([-30, 30]))),
     ]
     expect tom.get(paths[0]).contains("L2R1") and tom.get(paths[1]).contains("R1L2")
     expect count_files_containing("L1L2") == 1 and count_files_containing("R1R2") == 1

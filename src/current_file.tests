@@ -1,16 +1,13 @@
 // The addresses file.raw and file.wav, which give a piece's file as it's arranged at the time.
 import codec
-import json
 import sha256
 import server/scenarios { Reply, anonymous, kill, start }
 import ./helpers {
-  Film, add_piece, get_range, hall, hall_json, has_body, is_refused, with_server, without_kinds,
+  Film, add_piece, get_range, hall, has_body, is_refused, plays, venue_json, with_server,
+  without_kinds,
 }
 
 with scenarios
-
-// Each dot stands for a zero byte.
-fn plays(reply: Reply, samples: Str) -> Bool { has_body(reply, 200, samples.replace(".", "\0")) }
 
 // The name as a browser reads it. The header's plain `filename` has only ASCII.
 fn name_of(reply: Reply) -> Text {
@@ -23,20 +20,14 @@ fn plain_name_of(reply: Reply) -> Text {
   reply.header("content-disposition").split('"').get(1) else panic("the download has no name")
 }
 
-fn Film.rename_venue(self, name: Str) {
-  venue = hall_json(hall()).replace(`"Hall"`, json.quote(name))
-  expect @tom.put("/venues/{@venue}", venue).status() == 200
-}
-
 // A piece like this one, with another title.
 fn Film.titled(self, title: Str) -> Film {
-  piece = json.object().put("title", title).put("sample_rate", 48_000).put("sample_format", "s16le")
-  Film { ..self, piece: @ann.post("/pieces", piece.finish()).text_at("id") }.recorded()
+  Film { ..self, piece: add_piece(@ann, title: title) }.recorded()
 }
 
 test "the address gives the arrangement's file without asking for that first, and after a restart" {
   with_server(() => {
-    film = Film().titled("Film")
+    film = Film()
     for _ in 0..2 {
       (raw, wav) = (film.tom.get(film.address("raw")), film.tom.get(film.address("wav")))
       expect plays(raw, "L1R1C1B1....")
@@ -55,13 +46,13 @@ test "the address gives the arrangement's file without asking for that first, an
 
 test "the address follows an edit, where the arrangement's path is gone" {
   with_server(() => {
-    film = Film().titled("Film")
+    film = Film()
     noted = film.plan().text_at("raw.path")
     film.pin([("centre", "L")])
     expect plays(film.tom.get(film.address()), "C1R1L1B1....")
     expect film.tom.get(noted).status() == 410
 
-    film.rename_venue("Großer Saal")
+    film.rewire(hall(), "Großer Saal")
     renamed = film.tom.get(film.address())
     expect plays(renamed, "C1R1L1B1....") and name_of(renamed) == "Film - Großer Saal.raw"
   })
@@ -77,7 +68,7 @@ test "the title and the venue's name are each cut to 120 bytes, before anything 
   with_server(() => {
     film = Film()
     for (title, venue, name) in cases {
-      film.rename_venue(venue)
+      film.rewire(hall(), venue)
       expect name_of(film.tom.get(film.titled(title).address("wav"))) == name
     }
   })
@@ -87,11 +78,11 @@ test "the name has the same characters replaced as a single channel's" {
   odd = "a\u{202e}\u{200b}\u{200d}\u{2028}\"; %41:ß"
   with_server(() => {
     film = Film().titled(odd)
-    film.rename_venue("\\\r\0\t\u{7f}/")  // A channel's name can't have these.
+    film.rewire(hall(), "\\\r\0\t\u{7f}/")  // A channel's name can't have these.
     film.withdraw()
-    film.upload(odd, "azimuth=0&kind=sub", "B1")
+    film.record(odd, 0, "B1", kind: "sub")
     film.remove("lfe")
-    channel = name_of(film.ann.get("/pieces/{film.piece}/channels/{odd.percent_encode()}"))
+    channel = name_of(film.ann.get(film.channel(odd)))
     expect channel == "a__\u{200d}_\"; %41:ß.raw"
     expect name_of(film.ann.get(film.address())) == channel.replace(".raw", " - ______.raw")
   })
@@ -114,8 +105,8 @@ test "curl's name has six digits of the full name's hash, if the two differ" {
     }
 
     film.withdraw()
-    film.upload("ß", "azimuth=0", "S1")
-    expect plain_name_of(film.ann.get(film.channel("ß".percent_encode()))) == "_.raw"
+    film.record("ß", 0, "S1")
+    expect plain_name_of(film.ann.get(film.channel("ß"))) == "_.raw"
   })
 }
 
@@ -133,7 +124,7 @@ test "files that browsers save under different names get different ones from cur
   ending = if is_wav { "wav" } else { "raw" }
   with_server(() => {
     film = Film()
-    film.rename_venue("Hall {letters[ends[0]]}")
+    film.rewire(hall(), "Hall {letters[ends[0]]}")
     replies = ends.map(end => {
       film.tom.get(film.titled(shared_start.first_bytes(118) + letters[end]).address(ending))
     })
@@ -179,7 +170,7 @@ test "the address needs a token, and only gives a draft to its composer" {
     missing = film.tom.get(Film { ..film, piece: "nothing" }.address())
     expect missing.status() == 404 and has_body(hidden, 404, missing.bytes())
 
-    film.upload("left", "azimuth=30", "L2")
+    film.record("left", 30, "L2")
     expect plays(film.ann.get(film.address()), "L2R1C1B1....")
     film.publish()
     expect plays(film.tom.get(film.address()), "L2R1C1B1....")
@@ -205,7 +196,7 @@ test "the address is refused as the arrangement is" {
     expect film.in_venue(without_kinds(hall())).refusal(409).text_at("error") == "unsuitable_venue"
 
     film.pin([("centre", "Solo")])
-    renamed = hall_json(hall()).replace("Solo", "Voice")
+    renamed = venue_json("Hall", hall()).replace("Solo", "Voice")
     expect film.tom.put("/venues/{film.venue}", renamed).status() == 200
     broken = film.refusal(409)
     expect broken.text_at("error") == "broken_pin" and broken.text_at("channel") == "centre"

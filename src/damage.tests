@@ -7,7 +7,7 @@ import server/scenarios {
 }
 import ./helpers {
   Film, add_piece, add_venue, checksums_path, file_id, file_path, get_range, has_body,
-  has_files_for, noise, samples_path, sign_up, upload, with_server,
+  has_files_for, noise, samples_path, seats_at, sign_up, upload, with_server,
 }
 
 with scenarios
@@ -34,7 +34,7 @@ test "a damaged channel isn't sent in any form, until it's uploaded again" {
     ann = sign_up("ann")
     piece = add_piece(ann)
     _ = upload(ann, piece, "x", 0, 0, "L1L2L3L4")
-    plan = ann.get("/pieces/{piece}/venues/{add_venue(ann, [0])}")
+    plan = ann.get("/pieces/{piece}/venues/{add_venue(ann, seats_at([0]))}")
     (raw, wav) = (plan.text_at("raw.path"), plan.text_at("wav.path"))
     write_file(samples_path(piece, "x"), "L1XXL3L4")
     for _ in 0..2 {
@@ -114,7 +114,7 @@ test "a long channel is sent as far as its damage, and ranges away from that sti
     ann = sign_up("ann")
     piece = add_piece(ann)
     _ = upload(ann, piece, "x", 0, 0, samples)
-    raw = file_path(ann, piece, add_venue(ann, [0]))
+    raw = file_path(ann, piece, add_venue(ann, seats_at([0])))
     change_byte(samples_path(piece, "x"), 12_000_000)
     expect has_body(get_range(ann, raw, "0-999"), 206, samples[..1_000])
     expect is_refused_as_damaged(get_range(ann, raw, "12000000-12000001"), "x")
@@ -167,7 +167,7 @@ test "whatever the damage, a download has the uploaded samples or fails, and spa
       _ = upload(ann, piece, names[n], 30 - 60 * n, n, channels[n])
     }
 
-    raw = file_path(ann, piece, add_venue(ann, [30, none, -30]))
+    raw = file_path(ann, piece, add_venue(ann, seats_at([30, none, -30])))
     paths = names.map(name => samples_path(piece, name))
     for damage in Damage.all {
       (hit, at) = (rng.below(2), rng.below(size))
@@ -223,7 +223,7 @@ test "whatever is lost of a channel, a range names it if it needs that, and othe
       _ = upload(ann, piece, names[n], 30 - 60 * n, n * size / 2, channels[n])
     }
 
-    raw = file_path(ann, piece, add_venue(ann, [30, -30]))
+    raw = file_path(ann, piece, add_venue(ann, seats_at([30, -30])))
     for mishap in Mishap.all {
       (hit, kept) = (rng.below(2), rng.below(size))
       path = samples_path(piece, names[hit])
@@ -258,17 +258,12 @@ test "a channel that's replaced or deleted as it's asked for isn't taken for dam
   set_time_limit(120s)
   is_replaced = each(false, true)
   with_server(() => {
-    film = Film.stereo()
-    film.withdraw()
+    film = Film.stereo_draft()
     paths = [film.channel("left"), film.address(), film.plan().text_at("raw.path")]
     since = checkpoint()
     (_, replies) = simulate(only: [], () => {
       tasks.all(
-        () => if is_replaced {
-          film.upload("left", "azimuth=30", "L2")
-        } else {
-          film.remove("left")
-        },
+        () => if is_replaced { film.record("left", 30, "L2") } else { film.remove("left") },
         () => tasks.map_index(9, i => film.ann.get(paths[i % 3])),
       )
     })
@@ -309,7 +304,7 @@ data Solo { piece: Text, raw: Text, samples: Text, checksums: Text }
 fn add_solo(composer: TestClient, samples: [u8]) -> Solo {
   piece = add_piece(composer)
   _ = upload(composer, piece, "x", 0, 0, samples)
-  raw = file_path(composer, piece, add_venue(composer, [0]))
+  raw = file_path(composer, piece, add_venue(composer, seats_at([0])))
   Solo { piece, raw, samples: samples_path(piece, "x"), checksums: checksums_path(piece, "x") }
 }
 
@@ -443,8 +438,8 @@ test "the current file is found again if its channel goes before the download ha
       () => {
         wait(1s)
         match change {
-          :new_samples => film.upload("centre", "azimuth=0", "C2")
-          :same_samples => film.upload("centre", "azimuth=0", "C1")
+          :new_samples => film.record("centre", 0, "C2")
+          :same_samples => film.record("centre", 0, "C1")
           :delete_piece => expect film.ann.delete("/pieces/{film.piece}").status() == 204
         }
 

@@ -2,7 +2,7 @@
 import server/scenarios { TestClient, remove_file, wait, write_bytes_until, write_file }
 import ./helpers {
   add_piece, add_venue, current_path, file_path, get_range, has_body, is_refused, noise, pins_json,
-  request_head, samples_path, sign_up, upload, venue_json, with_server,
+  request_head, samples_path, seats_at, sign_up, upload, venue_json, with_server,
 }
 import ./sample_files { block_size }
 
@@ -20,7 +20,7 @@ test "a channel of several blocks comes back whole, alone or as a file, and by r
     expect has_body(ann.get("/pieces/{piece}/channels/solo"), 200, samples)
 
     // On one speaker, the WAV file is a header and then the channel.
-    path = ann.get("/pieces/{piece}/venues/{add_venue(ann, [0])}").text_at("wav.path")
+    path = ann.get("/pieces/{piece}/venues/{add_venue(ann, seats_at([0]))}").text_at("wav.path")
     whole = get_range(ann, path, "0-79").bytes() + samples + List.filled(long_size % 2, u8(0))
     expect has_body(ann.get(path), 200, whole)
     for (from, upto) in [(79, 81 + block_size), (81, 81 + block_size), (block_size, whole.size)] {
@@ -35,7 +35,7 @@ test "a channel whose file has lost its end is never filled out with silence" {
     ann = sign_up("ann")
     piece = add_piece(ann)
     _ = upload(ann, piece, "solo", 0, 0, "L1L2L3")
-    path = file_path(ann, piece, add_venue(ann, [0]))
+    path = file_path(ann, piece, add_venue(ann, seats_at([0])))
     write_file(samples_path(piece, "solo"), kept)
     expect ann.get("/pieces/{piece}/channels/solo").status() == 500
     expect ann.get(path).status() == 500 and get_range(ann, path, "4-5").status() == 500
@@ -49,7 +49,10 @@ test "a download that has begun breaks off where its channel's file has been cut
     piece = add_piece(ann, "s24le")
     _ = upload(ann, piece, "solo", 0, 0, samples)
     write_file(samples_path(piece, "solo"), samples[..long_size - 1])
-    for path in ["/pieces/{piece}/channels/solo", file_path(ann, piece, add_venue(ann, [0]))] {
+    for path in [
+      "/pieces/{piece}/channels/solo",
+      file_path(ann, piece, add_venue(ann, seats_at([0]))),
+    ] {
       reply = ann.get(path)
       expect reply.end is :truncated and reply.bytes().size >= block_size
       expect samples.starts_with(reply.bytes())
@@ -62,7 +65,7 @@ test "a channel whose file is missing isn't served, until the file is restored" 
     ann = sign_up("ann")
     piece = add_piece(ann)
     _ = upload(ann, piece, "solo", 0, 0, "L1L2")
-    venue = add_venue(ann, [0])
+    venue = add_venue(ann, seats_at([0]))
     paths = [
       "/pieces/{piece}/channels/solo",
       file_path(ann, piece, venue),
@@ -111,11 +114,11 @@ test "a download that has begun goes on unchanged if it keeps the channels that 
   (change, is_current) = (each(Harmless.all), each(false, true))
   with_server(() => {
     (ann, tom) = (sign_up("ann"), sign_up("tom"))
-    ((piece, file), venue) = (publish_long_and_short(ann), add_venue(tom, [30, -30]))
+    ((piece, file), venue) = (publish_long_and_short(ann), add_venue(tom, seats_at([30, -30])))
     path = file_path(tom, piece, venue)
     body = download_around(tom, if is_current { current_path(piece, venue) } else { path }, () => {
       reply = match change {
-        :rewire => tom.put("/venues/{venue}", venue_json("Hall", [-30, 30]))
+        :rewire => tom.put("/venues/{venue}", venue_json("Hall", seats_at([-30, 30])))
         :pin => tom.put("/pieces/{piece}/venues/{venue}/pins", pins_json([("long", "at -30")]))
         :delete_venue => tom.delete("/venues/{venue}")
         :withdraw => ann.post("/pieces/{piece}/withdraw", "")
@@ -139,7 +142,7 @@ test "a download breaks off, with no wrong byte, if a channel that it still need
   (change, is_current) = (each(Harmful.all), each(false, true))
   with_server(() => {
     (ann, tom) = (sign_up("ann"), sign_up("tom"))
-    ((piece, file), venue) = (publish_long_and_short(ann), add_venue(tom, [30, -30]))
+    ((piece, file), venue) = (publish_long_and_short(ann), add_venue(tom, seats_at([30, -30])))
     path = if is_current { current_path(piece, venue) } else { file_path(tom, piece, venue) }
     body = download_around(tom, path, () => {
       _ = ann.post("/pieces/{piece}/withdraw", "")
@@ -170,7 +173,7 @@ test "a channel comes back whole from a venue of many outputs" {
     piece = add_piece(ann, "s24le")
     _ = upload(ann, piece, "solo", 0, 0, samples)
     outputs = List.filled_by(output_count, n => if n == output_count - 1 { some(0) } else { none })
-    path = file_path(ann, piece, add_venue(ann, outputs))
+    path = file_path(ann, piece, add_venue(ann, seats_at(outputs)))
     expect has_body(ann.get(path), 200, whole)
     expect has_body(get_range(ann, path, "598-"), 206, whole[598..])
   })

@@ -15,28 +15,55 @@ pub fn log_in(name: Str) -> TestClient {
     .with_login(anonymous().post("/login", "name={name}&password={name}+password", :form))
 }
 
-// A venue's JSON, with a speaker on the horizon at each azimuth, and a bare output for each none.
-pub fn venue_json(name: Str, azimuths: [Int?]) -> Text {
-  outputs = azimuths.map(azimuth => match azimuth {
-    some(degrees) => "\{\"name\":\"at {degrees}\",\"azimuth\":{degrees}}"
-    none => "null"
-  })
+pub data Seat is Json { name: Text, azimuth: Int, kind: Text? = none }
 
-  "\{\"name\":\"{name}\",\"outputs\":[{outputs.join(",")}]}"
+// A speaker on the horizon at each azimuth, which it's named for, and a bare output for each none.
+pub fn seats_at(azimuths: [Int?]) -> List<Seat?> {
+  azimuths.map(output => output.map(azimuth => Seat { name: "at {azimuth}", azimuth }))
+}
+
+// The outputs of a small hall, with a subwoofer in front.
+pub fn hall() -> List<Seat?> {
+  [
+    Seat { name: "L", azimuth: 30 },
+    Seat { name: "R", azimuth: -30 },
+    Seat { name: "C", azimuth: 10 },
+    Seat { name: "Sub", azimuth: 0, kind: "sub" },
+    none,
+    Seat { name: "Solo", azimuth: 90 },
+  ]
+}
+
+pub fn without_kinds(outputs: [Seat?]) -> List<Seat?> {
+  outputs.map(output => output.map(seat => Seat { ..seat, kind: none }))
+}
+
+pub fn venue_json(name: Str, outputs: List<Seat?>) -> Text {
+  json.object().put("name", name).put("outputs", outputs).finish()
 }
 
 // Registers a venue, and returns its id.
-pub fn add_venue(technician: TestClient, azimuths: [Int?]) -> Text {
-  technician.post("/venues", venue_json("Hall of {technician.name}", azimuths)).text_at("id")
+pub fn add_venue(technician: TestClient, outputs: List<Seat?>, name: Str? = none) -> Text {
+  venue = venue_json(name else "Hall of {technician.name}", outputs)
+  technician.post("/venues", venue).text_at("id")
 }
 
 // Starts a piece, and returns its id.
-pub fn add_piece(composer: TestClient, sample_format: Str = "s16le", rate: Int = 48_000) -> Text {
+pub fn add_piece(
+  composer: TestClient,
+  sample_format: Str = "s16le",
+  rate: Int = 48_000,
+  title: Str? = none,
+) -> Text {
   piece = json.object()
-    .put("title", "Rain by {composer.name}")
+    .put("title", title else "Rain by {composer.name}")
     .put("sample_rate", rate)
     .put("sample_format", sample_format)
   composer.post("/pieces", piece.finish()).text_at("id")
+}
+
+pub fn channel_path(piece: Str, name: Str) -> Text {
+  "/pieces/{piece}/channels/{name.percent_encode()}"
 }
 
 pub fn upload(
@@ -46,10 +73,15 @@ pub fn upload(
   azimuth: Int,
   offset: Int,
   samples: [u8],
+  kind: Str? = none,
 ) -> Reply {
-  path = "/pieces/{piece}/channels/{name}?azimuth={azimuth}&offset={offset}"
+  var path = "{channel_path(piece, name)}?azimuth={azimuth}&offset={offset}"
+  if kind is some(given) { path += "&kind={given}" }
   composer.call_with_bytes("PUT", path, samples)
 }
+
+// Each dot stands for a zero byte.
+pub fn with_silence(dotted: Str) -> Text { dotted.replace(".", "\0") }
 
 // Samples that don't repeat, so any that are out of place show.
 pub fn noise(seed: u64, size: Size) -> List<u8> {
@@ -83,6 +115,8 @@ pub fn has_body(reply: Reply, status: Int, expected: [u8]) -> Bool {
   reply.end == :status(status) and reply.bytes() == expected
 }
 
+pub fn plays(reply: Reply, dotted: Str) -> Bool { has_body(reply, 200, with_silence(dotted)) }
+
 pub fn is_refused(reply: Reply, status: Int, code: Str) -> Bool {
   reply.end == :status(status) and reply.text_at("error") == code
 }
@@ -106,64 +140,55 @@ pub fn has_files_for(channel_count: Int) -> Bool {
   })
 }
 
-pub data Seat is Json { name: Text, azimuth: Int, kind: Text? = none }
-
-// The outputs of a small hall, with a subwoofer in front.
-pub fn hall() -> List<Seat?> {
-  [
-    Seat { name: "L", azimuth: 30 },
-    Seat { name: "R", azimuth: -30 },
-    Seat { name: "C", azimuth: 10 },
-    Seat { name: "Sub", azimuth: 0, kind: "sub" },
-    none,
-    Seat { name: "Solo", azimuth: 90 },
-  ]
-}
-
-pub fn without_kinds(outputs: [Seat?]) -> List<Seat?> {
-  outputs.map(output => output.map(seat => Seat { ..seat, kind: none }))
-}
-
-pub fn hall_json(outputs: List<Seat?>) -> Text {
-  "\{\"name\":\"Hall\",\"outputs\":{json.encode(outputs)}}"
-}
-
-// Ann's published piece and Tom's hall. By direction alone, its centre would be on the subwoofer.
+// Ann's piece Film and Tom's venue Hall, for tests that need both. Its edits have to succeed.
 pub data Film { ann: TestClient, tom: TestClient, piece: Text, venue: Text }
 
-pub fn Film.new() -> Film {
-  (ann, tom) = (sign_up("ann"), sign_up("tom"))
-  Film { ann, tom, piece: add_piece(ann), venue: "" }.in_venue(hall()).recorded()
+// A draft with no channels, and a venue with these outputs.
+pub fn Film.empty(ann: TestClient, tom: TestClient, outputs: List<Seat?>) -> Film {
+  Film { ann, tom, piece: add_piece(ann, title: "Film"), venue: add_venue(tom, outputs, "Hall") }
 }
 
-// A piece of just `left` and `right`, in a hall of just `L` and `R`.
+// A published piece of four channels. By direction alone, its centre would be on the subwoofer.
+pub fn Film.new() -> Film {
+  Film.empty(sign_up("ann"), sign_up("tom"), hall()).recorded()
+}
+
+// A draft of just `left` and `right`, in a hall of just `L` and `R`.
+pub fn Film.stereo_draft() -> Film {
+  film = Film.empty(sign_up("ann"), sign_up("tom"), hall()[..2])
+  film.record("left", 30, "L1")
+  film.record("right", -30, "R1")
+  film
+}
+
+// The same, but published.
 pub fn Film.stereo() -> Film {
-  (ann, tom) = (sign_up("ann"), sign_up("tom"))
-  film = Film { ann, tom, piece: add_piece(ann), venue: "" }.in_venue(hall()[..2])
-  film.upload("left", "azimuth=30", "L1")
-  film.upload("right", "azimuth=-30", "R1")
+  film = Film.stereo_draft()
   film.publish()
   film
 }
 
 // Gives the piece its four channels, and publishes it.
 pub fn Film.recorded(self) -> Film {
-  @upload("left", "azimuth=30", "L1")
-  @upload("right", "azimuth=-30", "R1")
-  @upload("centre", "azimuth=0", "C1")
-  @upload("lfe", "azimuth=10&kind=sub", "B1")
+  @record("left", 30, "L1")
+  @record("right", -30, "R1")
+  @record("centre", 0, "C1")
+  @record("lfe", 10, "B1", kind: "sub")
   @publish()
   self
 }
 
 // The same piece, in another venue of Tom's.
 pub fn Film.in_venue(self, outputs: List<Seat?>) -> Film {
-  Film { ..self, venue: @tom.post("/venues", hall_json(outputs)).text_at("id") }
+  Film { ..self, venue: add_venue(@tom, outputs, "Hall") }
 }
 
-pub fn Film.upload(self, name: Str, query: Str, samples: Str) {
-  path = "/pieces/{@piece}/channels/{name.percent_encode()}?offset=0&{query}"
-  expect @ann.call_with_bytes("PUT", path, samples).status() < 300
+pub fn Film.rewire(self, outputs: List<Seat?>, name: Str = "Hall") {
+  expect @tom.put("/venues/{@venue}", venue_json(name, outputs)).status() == 200
+}
+
+pub fn Film.record(self, name: Str, azimuth: Int, samples: [u8], kind: Str? = none) {
+  expect upload(@ann, @piece, name, azimuth, 0, samples, kind).status() < 300
 }
 
 pub fn Film.publish(self) {
@@ -174,27 +199,23 @@ pub fn Film.withdraw(self) {
   expect @ann.post("/pieces/{@piece}/withdraw", "").status() == 204
 }
 
-pub fn Film.remove(self, name: Str) {
-  expect @ann.delete("/pieces/{@piece}/channels/{name.percent_encode()}").status() == 204
-}
+pub fn Film.remove(self, name: Str) { expect @ann.delete(@channel(name)).status() == 204 }
 
 pub fn Film.plan(self) -> Reply { @ann.get("/pieces/{@piece}/venues/{@venue}") }
 
 pub fn Film.address(self, ending: Str = "raw") -> Text { current_path(@piece, @venue, ending) }
 
-pub fn Film.channel(self, name: Str) -> Text { "/pieces/{@piece}/channels/{name}" }
+pub fn Film.channel(self, name: Str) -> Text { channel_path(@piece, name) }
 
-// The total change and the raw file, with a dot for each zero byte.
-pub fn Film.played(self) -> (Int, Text) {
+// Whether the arrangement has this total change and this raw file.
+pub fn Film.plays(self, total_change: Int, dotted: Str) -> Bool {
   plan = @plan()
-  (plan.int_at("total_change"), @ann.get(plan.text_at("raw.path")).body.replace("\0", "."))
+  plan.int_at("total_change") == total_change and plays(@ann.get(plan.text_at("raw.path")), dotted)
 }
 
 pub fn Film.is_unsuitable(self, message: Str) -> Bool {
   plan = @plan()
-  plan.status() == 409
-    and plan.text_at("error") == "unsuitable_venue"
-    and plan.text_at("message") == message
+  is_refused(plan, 409, "unsuitable_venue") and plan.text_at("message") == message
 }
 
 // Each pin is a channel and a speaker.

@@ -4,7 +4,8 @@ import server/request_search
 import server/scenarios { anonymous, count_files_containing, day, wait, write }
 import server/two_worlds
 import ./helpers {
-  add_piece, add_venue, file_path, log_in, pins_json, request_head, sign_up, upload, with_server,
+  add_piece, add_venue, file_path, log_in, pins_json, request_head, seats_at, sign_up, upload,
+  with_server,
 }
 
 with scenarios
@@ -13,7 +14,7 @@ fn set_up_customer(name: Str) -> Customer {
   (owner, spare) = (sign_up(name), log_in(name))
   draft = add_piece(owner)
   _ = upload(owner, draft, "{name}-left", 30, 0, name.repeat(2))
-  path = "/pieces/{draft}/venues/{add_venue(owner, [30, none, -30])}"
+  path = "/pieces/{draft}/venues/{add_venue(owner, seats_at([30, none, -30]))}"
   _ = owner.put("{path}/pins", pins_json([("{name}-left", "at -30")]))
   plan = owner.get(path)
   for file in [plan.text_at("raw.path"), "{path}/file.raw", "{path}/file.wav"] {
@@ -64,7 +65,7 @@ test "nobody else can tell whether Ann has withdrawn a piece and reworked it, or
   set_time_limit(5m)
   two_worlds.run(with_server, worlds => {
     (ann, bo) = (sign_up("ann"), sign_up("bo"))
-    (piece, venue) = (add_piece(ann), add_venue(bo, [0]))
+    (piece, venue) = (add_piece(ann), add_venue(bo, seats_at([0])))
     _ = upload(ann, piece, "solo", 0, 0, "ab")
     _ = ann.post("/pieces/{piece}/publish", "")
     plan = "/pieces/{piece}/venues/{venue}"
@@ -107,7 +108,7 @@ test "closing an account deletes its venues and published pieces, and nobody els
       piece = add_piece(member)
       _ = upload(member, piece, "solo", 0, 0, "ab")
       _ = member.post("/pieces/{piece}/publish", "")
-      _ = add_venue(member, [0])
+      _ = add_venue(member, seats_at([0]))
     }
 
     for _ in 0..3 {

@@ -97,7 +97,7 @@ test "a slow search holds up no request, and doesn't log a channel that's replac
     start([])
     wait(1s)
     film.withdraw()
-    film.upload("right", "azimuth=-30", "R2")
+    film.record("right", -30, "R2")
     expect has_body(film.ann.get(film.channel("right")), 200, "R2")
     wait(10s)
     set_disk_fault(:ok)

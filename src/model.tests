@@ -3,8 +3,8 @@
 import sim
 import server/scenarios { Reply, TestClient, kill, start }
 import ./helpers {
-  Seat, add_piece, current_path, get_range, hall_json, has_body, noise, pins_json, sign_up,
-  with_server,
+  Seat, add_piece, add_venue, current_path, get_range, has_body, noise, pins_json, sign_up, upload,
+  venue_json, with_server,
 }
 
 with scenarios
@@ -62,10 +62,10 @@ fn kind_name(is_sub: Bool) -> Text {
   if is_sub { "sub" } else { "main" }
 }
 
-fn room_json(room: [Box?]) -> Text {
-  hall_json(room.map(output => output.map(box => {
+fn seats_in(room: [Box?]) -> List<Seat?> {
+  room.map(output => output.map(box => {
     Seat { name: box.name(), azimuth: 30 * box.hour, kind: kind_name(box.is_sub) }
-  })))
+  }))
 }
 
 // The channel of the first pin that's bad or broken.
@@ -220,8 +220,7 @@ test "arrangements and files agree with a plain model, and no address changes it
   actions = opening(ring, quartet, first_pin) + edits
   with_server(() => {
     ann = sign_up("ann")
-    (piece, venue) =
-      (add_piece(ann, format.name), ann.post("/venues", room_json(room)).text_at("id"))
+    (piece, venue) = (add_piece(ann, format.name), add_venue(ann, seats_in(room)))
     pins_path = "/pieces/{piece}/venues/{venue}/pins"
     var model = Model { width: format.width, room }
     var served = Map<Text, List<u8>>(), current: Text? = none
@@ -229,10 +228,8 @@ test "arrangements and files agree with a plain model, and no address changes it
       match action {
         :put(name, Recording { hour, offset, sample_count, is_sub }) => {
           samples = noise(u64(step), sample_count * format.width)
-          query = "azimuth={30 * hour}&offset={offset}&kind={kind_name(is_sub)}"
-          expect ann.call_with_bytes("PUT", "/pieces/{piece}/channels/{name.name}?{query}", samples)
-              .status()
-            < 300
+          reply = upload(ann, piece, name.name, 30 * hour, offset, samples, kind_name(is_sub))
+          expect reply.status() < 300
           model.voices[name.name] = Voice { hour, offset, samples, is_sub }
         }
         :remove(name) => {
@@ -241,7 +238,8 @@ test "arrangements and files agree with a plain model, and no address changes it
         }
         :rewire(outputs, last) => {
           model.room = copy outputs[..last + 1]
-          expect ann.put("/venues/{venue}", room_json(model.room)).status() == 200
+          expect ann.put("/venues/{venue}", venue_json("Hall", seats_in(model.room))).status()
+            == 200
         }
         :pin(wanted) => {
           pins: List<(Text, Text)> = wanted.map(wish => {

@@ -1,6 +1,6 @@
 import tasks
 import server/scenarios
-import ./helpers { add_piece, sign_up, upload, with_server }
+import ./helpers { add_piece, channel_path, sign_up, upload, with_server }
 
 with scenarios
 
@@ -35,12 +35,12 @@ test "a title has up to 200 characters, and a channel's name up to 100" {
       expect ann.post("/pieces", start + "ö".repeat(count) + `"}`).status() == status
     }
 
-    (id, letter) = (add_piece(ann), "ö".percent_encode())
+    (id, letter) = (add_piece(ann), "ö")
     expect upload(ann, id, letter.repeat(101), 0, 0, "ab").status() == 400
-    expect upload(ann, id, "a\r\nb: c".percent_encode(), 0, 0, "ab").status() == 400
-    for name in [letter.repeat(100), `a "b"; c`.percent_encode()] {
+    expect upload(ann, id, "a\r\nb: c", 0, 0, "ab").status() == 400
+    for name in [letter.repeat(100), `a "b"; c`] {
       expect upload(ann, id, name, 0, 0, "ab").status() == 201
-      expect ann.get("/pieces/{id}/channels/{name}").body == "ab"
+      expect ann.get(channel_path(id, name)).body == "ab"
     }
   })
 }

@@ -4,14 +4,10 @@ import server/scenarios {
   wait,
 }
 import ./helpers {
-  Film, Seat, add_piece, hall, hall_json, pins_json, sign_up, with_server, without_kinds,
+  Film, Seat, hall, is_refused, pins_json, sign_up, venue_json, with_server, without_kinds,
 }
 
 with scenarios
-
-fn is_refusal(reply: Reply, status: Int, code: Str) -> Bool {
-  reply.status() == status and reply.text_at("error") == code
-}
 
 test "pins are kept in the order given, for one piece in one venue, until they're replaced" {
   with_server(() => {
@@ -51,7 +47,7 @@ test "a list with a bad pin changes nothing, and is told the first one's channel
     ]
     for (pins, named) in cases {
       refusal = film.tom.put(film.pins_path(), pins_json(pins))
-      expect is_refusal(refusal, 400, "bad_pin") and refusal.text_at("channel") == named
+      expect is_refused(refusal, 400, "bad_pin") and refusal.text_at("channel") == named
     }
 
     for body in [`{}`, `{"pins":null}`, `{"pins":[{"channel":"left"}]}`, "["] {
@@ -60,7 +56,7 @@ test "a list with a bad pin changes nothing, and is told the first one's channel
 
     expect film.has_pins([("centre", "Solo")])
     twins = film.in_venue(hall() + hall().first_items(1))
-    expect is_refusal(film.tom.put(twins.pins_path(), pins_json([("left", "L")])), 400, "bad_pin")
+    expect is_refused(film.tom.put(twins.pins_path(), pins_json([("left", "L")])), 400, "bad_pin")
     twins.pin([("left", "R")])
   })
 }
@@ -72,11 +68,11 @@ test "only its technician changes a venue's pins, whatever anyone else sends" {
     path = film.pins_path()
     for member in [film.ann, sign_up("bo")] {
       for body in [pins_json([("left", "L")]), pins_json([("nobody", "L")]), "["] {
-        expect is_refusal(member.put(path, body), 403, "not_yours")
+        expect is_refused(member.put(path, body), 403, "not_yours")
       }
 
-      expect is_refusal(member.delete(path), 403, "not_yours")
-      expect is_refusal(member.delete(path.replace(film.piece, "nothing")), 403, "not_yours")
+      expect is_refused(member.delete(path), 403, "not_yours")
+      expect is_refused(member.delete(path.replace(film.piece, "nothing")), 403, "not_yours")
     }
 
     for method in ["GET", "PUT", "DELETE"] {
@@ -111,7 +107,7 @@ test "the pins of a withdrawn piece are hidden from the technician, who can stil
     }
 
     expect film.has_pins([("centre", "Solo")])
-    expect is_refusal(film.ann.put(path, pins), 403, "not_yours")
+    expect is_refused(film.ann.put(path, pins), 403, "not_yours")
     expect tom.delete(path).status() == 204 and tom.delete(missing).status() == 204
     expect film.has_pins([])
   })
@@ -154,8 +150,8 @@ test "pins are deleted with their piece or venue, even if more are being sent, a
   with_server(() => {
     (film, bo) = (Film(), sign_up("bo"))
     film.pin([("centre", "Solo")])
-    other = Film { ann: bo, tom: bo, piece: add_piece(bo), venue: "" }.in_venue(hall())
-    other.upload("solo", "azimuth=0", "ab")
+    other = Film.empty(bo, bo, hall())
+    other.record("solo", 0, "ab")
     other.pin([("solo", "Solo")])
 
     (ended, late) = simulate(only: [], () => {
@@ -181,11 +177,7 @@ fn pinned_outputs(film: Film) -> List<Int> {
 }
 
 fn is_broken_at(reply: Reply, channel: Str) -> Bool {
-  is_refusal(reply, 409, "broken_pin") and reply.text_at("channel") == channel
-}
-
-fn rewire(film: Film, outputs: List<Seat?>) {
-  expect film.tom.put("/venues/{film.venue}", hall_json(outputs)).status() == 200
+  is_refused(reply, 409, "broken_pin") and reply.text_at("channel") == channel
 }
 
 fn renamed(outputs: [Seat?], from: Str, to: Str) -> List<Seat?> {
@@ -204,13 +196,13 @@ test "a pinned channel displaces another in one venue, and an address lasts whil
 
     film.pin([("centre", "L")])
     for _ in 0..2 {
-      expect film.played() == (60, "C1R1L1B1....") and pinned_outputs(film) == [1]
+      expect film.plays(60, "C1R1L1B1....") and pinned_outputs(film) == [1]
       expect film.tom.get(address).status() == 410
       kill()
       start([])
     }
 
-    expect film.in_venue(hall()).played() == (20, "L1R1C1B1....")
+    expect film.in_venue(hall()).plays(20, "L1R1C1B1....")
     _ = film.tom.delete(film.pins_path())
     expect film.tom.get(address).status() == 200
     film.pin([("left", "L")])
@@ -222,18 +214,18 @@ test "a pin overrides kinds, and is accepted even if it leaves too few speakers 
   with_server(() => {
     film = Film()
     film.pin([("lfe", "Solo")])
-    expect film.played() == (90, "L1R1C1....B1")
+    expect film.plays(90, "L1R1C1....B1")
     address = film.plan().text_at("raw.path")
 
     film.pin([("centre", "Sub")])
     expect film.is_unsuitable("the piece needs 1 sub, and 0 are free")
     expect film.tom.get(address).body == film.plan().body
     film.pin([("centre", "Sub"), ("lfe", "C")])
-    expect film.played() == (0, "L1R1B1C1....") and pinned_outputs(film) == [3, 4]
+    expect film.plays(0, "L1R1B1C1....") and pinned_outputs(film) == [3, 4]
 
     plain = film.in_venue(without_kinds(hall()))
     plain.pin([("lfe", "Sub")])
-    expect plain.played() == (20, "L1R1C1B1....")
+    expect plain.plays(20, "L1R1C1B1....")
 
     small = film.in_venue(copy hall()[..3])
     small.pin([("lfe", "C"), ("left", "L")])
@@ -245,17 +237,17 @@ test "a pin follows its speaker's name, and is broken while that isn't on exactl
   with_server(() => {
     film = Film()
     film.pin([("centre", "Solo")])
-    expect film.played() == (100, "L1R1..B1..C1")
+    expect film.plays(100, "L1R1..B1..C1")
     reversed = hall().reversed()
-    rewire(film, reversed)
-    expect film.played() == (100, "C1..B1..R1L1")
+    film.rewire(reversed)
+    expect film.plays(100, "C1..B1..R1L1")
 
     address = film.plan().text_at("raw.path")
     for (from, to) in [("Solo", "Voice"), ("C", "Solo")] {
-      rewire(film, renamed(reversed, from, to))
+      film.rewire(renamed(reversed, from, to))
       expect is_broken_at(film.plan(), "centre") and is_broken_at(film.tom.get(address), "centre")
       expect film.has_pins([("centre", "Solo")])
-      rewire(film, reversed)
+      film.rewire(reversed)
       expect film.tom.get(address).status() == 200
     }
   })
@@ -266,9 +258,9 @@ test "a pin outlasts withdrawing and replacing its channel, and is broken while 
     film = Film()
     film.pin([("centre", "Solo")])
     film.withdraw()
-    expect film.played() == (100, "L1R1..B1..C1")
-    film.upload("centre", "azimuth=0&kind=sub", "C2")
-    expect film.played() == (100, "L1R1..B1..C2")
+    expect film.plays(100, "L1R1..B1..C1")
+    film.record("centre", 0, "C2", kind: "sub")
+    expect film.plays(100, "L1R1..B1..C2")
 
     address = film.plan().text_at("raw.path")
     film.remove("centre")
@@ -278,7 +270,7 @@ test "a pin outlasts withdrawing and replacing its channel, and is broken while 
     }
 
     expect film.tom.delete(film.pins_path()).status() == 204
-    expect film.played() == (10, "L1R1..B1....")
+    expect film.plays(10, "L1R1..B1....")
   })
 }
 
@@ -286,12 +278,12 @@ test "the first broken pin is named, after no_channels and before unsuitable_ven
   with_server(() => {
     film = Film()
     film.pin([("left", "L"), ("lfe", "Sub"), ("right", "R")])
-    rewire(film, copy hall()[..1])
+    film.rewire(copy hall()[..1])
     expect is_broken_at(film.plan(), "lfe")
 
     film.withdraw()
     for name in ["left", "right", "centre", "lfe"] { film.remove(name) }
-    expect is_refusal(film.plan(), 409, "no_channels")
+    expect is_refused(film.plan(), 409, "no_channels")
   })
 }
 
@@ -308,8 +300,8 @@ test "a piece that's pinned in over 1,000 venues loses every pin, even on a full
 
     // The store's own file has some room left, so use that up too.
     main_host().edit_disk(disk => { disk.free_bytes = 0 })
-    large = hall_json(List.filled_by(200, _ => hall()[0]))
-    for body in [large, hall_json(hall())] {
+    large = venue_json("Hall", List.filled_by(200, _ => hall()[0]))
+    for body in [large, venue_json("Hall", hall())] {
       while film.tom.post("/venues", body).status() == 201 {}
     }
 

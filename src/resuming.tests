@@ -69,8 +69,7 @@ test "a download that's resumed at any address is all of one version, or fails" 
   set_time_limit(120s)
   var rng = random.new(seed)
   with_server(() => {
-    film = Film.stereo()
-    film.withdraw()
+    film = Film.stereo_draft()
     _ = upload(film.ann, film.piece, "left", 30, 0, noise(seed, 16))
     plan = film.plan()
     paths = [

@@ -2,8 +2,8 @@
 import tasks
 import server/scenarios { Reply, close, day, power_loss, set_disk_fault, start, wait, write }
 import ./helpers {
-  Film, add_piece, add_venue, has_body, has_files_for, is_refused, request_head, sign_up, upload,
-  venue_json, with_server,
+  Film, has_body, has_files_for, is_refused, request_head, seats_at, sign_up, upload, venue_json,
+  with_server,
 }
 
 with scenarios
@@ -15,15 +15,9 @@ fn Film.send(self, key: Str, samples: Str, azimuth: Int = 0) -> Reply {
 
 fn Film.solo(self) -> Text { @ann.get(@channel("solo")).body }
 
-fn draft() -> Film {
-  film = Film.stereo()
-  film.withdraw()
-  film
-}
-
 test "a late repeat gets the first reply, and leaves the newer upload alone" {
   with_server(() => {
-    film = draft()
+    film = Film.stereo_draft()
     first = film.send("a", "S1")
     expect first.status() == 201 and film.send("b", "S2").status() == 200
     start([])
@@ -41,10 +35,10 @@ test "a late repeat gets the first reply, and leaves the newer upload alone" {
 test "a repeat gets the first reply even if the piece and the disk have no room for it" {
   set_time_limit(120s)
   with_server(() => {
-    film = draft()
+    film = Film.stereo_draft()
     first = film.send("a", "S1")
     film.remove("solo")
-    for n in 2..256 { film.upload("{n}", "azimuth=0", "ab") }
+    for n in 2..256 { film.record("{n}", 0, "ab") }
     expect is_refused(film.send("b", "S1"), 409, "too_many_channels")
     wait(10s)
     set_disk_fault(:full, optional: true)
@@ -55,7 +49,7 @@ test "a repeat gets the first reply even if the piece and the disk have no room 
 
 test "a key is its member's own, and lasts a day, whatever becomes of the piece" {
   with_server(() => {
-    film = draft()
+    film = Film.stereo_draft()
     first = film.send("a", "S1")
     expect Film { ..film, ann: film.tom }.send("a", "S1").status() == 404
     expect is_refused(Film { ..film, piece: "other" }.send("a", "S1"), 409, "key_reused")
@@ -69,7 +63,7 @@ test "a key is its member's own, and lasts a day, whatever becomes of the piece"
 
 test "an upload that's cut off doesn't use up its key" {
   with_server(() => {
-    film = draft()
+    film = Film.stereo_draft()
     path = "{film.channel("solo")}?azimuth=0&offset=0"
     head = request_head(film.ann.with_header("idempotency-key", "a"), "PUT", path, 4)
     _ = write("cut", head + "S1", 1s)
@@ -82,7 +76,7 @@ test "a repeat that outlasts its key or its 8 hours gets 503, and changes nothin
   set_time_limit(120s)
   (age, sample_count) = each((23h, 100), (1s, 1_000))
   with_server(() => {
-    film = draft()
+    film = Film.stereo_draft()
     _ = film.send("a", "S1".repeat(sample_count))
     _ = film.send("b", "S2")
     wait(age)
@@ -118,7 +112,7 @@ fn Edit.send(self, film: Film, key: Key?) -> Reply {
   match self {
     :put(sent) => upload(ann, film.piece, sent.channel, sent.azimuth, 0, sent.samples)
     :remove_solo => ann.delete(film.channel("solo"))
-    :rewire => ann.put("/venues/{film.venue}", venue_json("Hall", [0]))
+    :rewire => ann.put("/venues/{film.venue}", venue_json("Hall", seats_at([0])))
   }
 }
 
@@ -131,7 +125,7 @@ test "an edit under a key is made at most once, and the key then gives its first
   set_time_limit(120s)
   with_server(() => {
     ann = sign_up("ann")
-    film = Film { ann, tom: ann, piece: add_piece(ann), venue: add_venue(ann, [0]) }
+    film = Film.empty(ann, ann, seats_at([0]))
     var channels = Map<Text, Upload>(), used = Map<Key, (Edit, Reply)>()
     for step, (change, key) in edits + edits.reversed() {
       if step == edits.size { start([]) }
@@ -173,7 +167,7 @@ test "an edit under a key is made at most once, and the key then gives its first
 
 test "a repeat that's still arriving when a newer upload is made doesn't undo it" {
   with_server(() => {
-    film = draft()
+    film = Film.stereo_draft()
     slow = Film { ..film, ann: film.ann.with_slow_body(20s) }
     (late, first) = tasks.all(
       () => slow.send("a", "S1".repeat(100)),
@@ -194,7 +188,7 @@ test "a repeat that's still arriving when a newer upload is made doesn't undo it
 test "whatever fails as an upload is sent twice at once, it's made only once" {
   set_time_limit(120s)
   with_server(() => {
-    film = draft()
+    film = Film.stereo_draft()
     replies = simulate(() => tasks.map_index(2, _ => film.send("a", "S1")))
     retry = film.send("a", "S1")
     expect retry.status() == 201 and film.solo() == "S1"
