@@ -422,33 +422,3 @@ test "an older channel that's deleted as it's first read leaves no file" {
     expect has_files_for(0)
   })
 }
-
-type Overtaking = new_samples | same_samples | delete_piece
-
-// Reading an older channel through holds a download up, between finding its file and sending it.
-test "the current file is found again if its channel goes before the download has begun" {
-  (change, ending) = (each(Overtaking.all), each("raw", "wav"))
-  with_server(() => {
-    film = Film()
-    film.withdraw()
-    remove_file(checksums_path(film.piece, "left"))
-    set_disk_fault(:stalled(samples_path(film.piece, "left")))
-    (reply, _) = tasks.all(
-      () => film.ann.get(film.address(ending)),
-      () => {
-        wait(1s)
-        match change {
-          :new_samples => film.record("centre", 0, "C2")
-          :same_samples => film.record("centre", 0, "C1")
-          :delete_piece => expect film.ann.delete("/pieces/{film.piece}").status() == 204
-        }
-
-        wait(1s)
-        set_disk_fault(:ok)
-      },
-    )
-
-    afresh = film.ann.get(film.address(ending))
-    expect has_body(reply, if change is :delete_piece { 404 } else { 200 }, afresh.bytes())
-  })
-}

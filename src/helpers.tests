@@ -121,6 +121,12 @@ pub fn is_refused(reply: Reply, status: Int, code: Str) -> Bool {
   reply.end == :status(status) and reply.text_at("error") == code
 }
 
+// The name as a browser reads it. The header's plain `filename` has only ASCII.
+pub fn name_of(reply: Reply) -> Text {
+  encoded = reply.header("content-disposition").cut_text("filename*=UTF-8''").1
+  encoded?.percent_decode() else panic("the download has no name")
+}
+
 pub fn file_id(piece: Str, name: Str) -> Text {
   rows = stored_rows("pieces")
   stored = rows.first_where(row => row.key.contains(piece)) else panic("the piece isn't stored")

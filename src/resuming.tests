@@ -1,7 +1,7 @@
 // Downloads that are resumed at an address whose bytes an edit can change.
 import random
 import server/scenarios { TestClient, anonymous }
-import ./helpers { Film, get_range, hall, has_body, is_refused, noise, upload, with_server }
+import ./helpers { Film, get_range, hall, has_body, is_refused, noise, plays, upload, with_server }
 
 with scenarios
 
@@ -42,6 +42,60 @@ test "an address's own refusals come before that of a range" {
     for path in [film.address(), film.channel("left")] {
       expect get_range(anonymous(), path, "2-").status() == 401
       expect get_range(film.tom, path, "2-").status() == 404
+    }
+  })
+}
+
+test "a bare range is refused, since an edit could come before the next one" {
+  with_server(() => {
+    film = Film()
+    for range in ["0-1", "2-", "-4", "12-"] {
+      expect is_refused(get_range(film.tom, film.address(), range), 409, "cannot_resume")
+    }
+  })
+}
+
+test "a range that gives the file's tag is sent only while that's the current file" {
+  with_server(() => {
+    film = Film()
+    (tom, address) = (film.tom, film.address())
+    tag = tom.call("HEAD", address, "").header("etag")
+    expect tag == tom.get(film.plan().text_at("raw.path")).header("etag")
+    (resuming, insisting) = (tom.with_header("if-range", tag), tom.with_header("if-match", tag))
+    for member in [resuming, insisting] {
+      part = get_range(member, address, "2-5")
+      expect has_body(part, 206, "R1C1") and part.header("content-range") == "bytes 2-5/12"
+      expect get_range(member, address, "12-").status() == 416
+    }
+
+    expect tom.with_header("if-none-match", tag).get(address).status() == 304
+
+    film.pin([("centre", "L")])
+    expect plays(get_range(resuming, address, "2-5"), "C1R1L1B1....")
+    expect get_range(insisting, address, "2-5").status() == 412
+    expect plays(tom.with_header("if-none-match", tag).get(address), "C1R1L1B1....")
+  })
+}
+
+test "a condition that two different files could meet doesn't earn a range" {
+  with_server(() => {
+    film = Film()
+    tag = film.tom.get(film.address()).header("etag")
+    conditions: List<(Text, Text)> = [
+      ("if-match", "*"),
+      ("if-match", "{tag}, \"other\""),
+      ("if-none-match", `"other"`),
+      ("if-range", "W/{tag}"),
+      ("if-range", "Fri, 01 Jan 2100 00:00:00 GMT"),
+      ("if-unmodified-since", "Fri, 01 Jan 2100 00:00:00 GMT"),
+    ]
+    for (name, value) in conditions {
+      reply = get_range(film.tom.with_header(name, value), film.address(), "2-5")
+      expect if name is "if-match" | "if-range" {
+        plays(reply, "L1R1C1B1....")
+      } else {
+        is_refused(reply, 409, "cannot_resume")
+      }
     }
   })
 }
