@@ -1,7 +1,10 @@
 import codec
 import sha256
 import server/scenarios { count_files_containing, main_host, wait }
-import ./helpers { add_piece, has_files_for, seats_at, sign_up, upload, venue_json, with_server }
+import ./helpers {
+  Film, add_piece, channel_path, has_files_for, is_refused, seats_at, sign_up, upload, venue_json,
+  with_server,
+}
 
 with scenarios
 
@@ -29,17 +32,33 @@ test "a channel is kept as it was sent, and can be replaced and removed" {
 }
 
 test "a channel's name may have 100 characters, and a longer one is told the limit" {
-  character = each("a", "🎻")
+  character = each("a", "ö", "🎻")
   with_server(() => {
     ann = sign_up("ann")
-    piece = add_piece(ann)
-    expect upload(ann, piece, character.repeat(100), 0, 0, "ab").status() == 201
+    (piece, longest) = (add_piece(ann), character.repeat(100))
+    expect upload(ann, piece, longest, 0, 0, "ab").status() == 201
+    expect ann.get(channel_path(piece, longest)).body == "ab"
     for length in [101, 300] {
       refusal = upload(ann, piece, character.repeat(length), 0, 0, "ab")
       expect refusal.status() == 400 and refusal.text_at("message").contains("100 characters")
     }
 
     expect ann.get("/pieces/{piece}").int_at("channels.size") == 1
+  })
+}
+
+test "a channel's name may have punctuation, but no slash or control character, and isn't . or .." {
+  with_server(() => {
+    film = Film.stereo_draft()
+    for name in ["a/b", ".", "..", "a\tb", "a\r\nb: c", "a\0", "a\u{7f}", `a\..`, "..;a"] {
+      expect is_refused(upload(film.ann, film.piece, name, 0, 0, "ab"), 400, "odd_path")
+    }
+
+    for name in [`a\b`, "...", `Étude: "a" c?`, `a "b"; c`] {
+      stored = upload(film.ann, film.piece, name, 0, 0, "ab")
+      expect stored.status() == 201 and stored.text_at("name") == name
+      expect film.ann.get(film.channel(name)).body == "ab"
+    }
   })
 }
 

@@ -6,9 +6,10 @@ import server/scenarios {
   set_disk_fault, start, wait, write_file,
 }
 import ./helpers {
-  Film, add_piece, add_venue, checksums_path, file_id, file_path, get_range, has_body,
-  has_files_for, noise, samples_path, seats_at, sign_up, upload, with_server,
+  Film, add_piece, add_venue, channel_path, checksums_path, file_id, file_path, get_range, has_body,
+  has_files_for, noise, plays, samples_path, seats_at, sign_up, upload, with_server,
 }
+import ./sample_files { block_size }
 
 with scenarios
 
@@ -90,20 +91,34 @@ fn restore(path: Str, samples: [u8]) {
 }
 
 test "a channel that's missing, short or unreadable is named at every address, until it's restored" {
-  mishap = each(Mishap.all)
+  // A file that has been cut is never filled out with silence, even in the middle of a sample.
+  (mishap, kept) = each(
+    (Mishap.removed, ""),
+    (Mishap.cut, ""),
+    (Mishap.cut, "L"),
+    (Mishap.cut, "L1"),
+    (Mishap.cut, "L1L2L"),
+    (Mishap.made_a_folder, ""),
+    (Mishap.denied, ""),
+  )
   with_server(() => {
-    film = Film.stereo()
+    film = Film.stereo_draft()
+    film.record("left", 30, "L1L2L3")
+    film.publish()
     (tom, left) = (film.tom, file_id(film.piece, "left"))
-    mishap.befall(samples_path(film.piece, "left"), "L")
+    mishap.befall(samples_path(film.piece, "left"), kept)
     fixed = film.plan().text_at("raw.path")
     for path in [film.address("raw"), film.address("wav"), fixed, film.channel("left")] {
       since = checkpoint()
       expect is_refused_as_damaged(tom.get(path), "left") and since.was_logged(left)
     }
 
+    expect is_refused_as_damaged(get_range(tom, fixed, "8-9"), "left")
     expect has_body(tom.get(film.channel("right")), 200, "R1")
-    restore(samples_path(film.piece, "left"), "L1")
-    expect has_body(tom.get(film.address()), 200, "L1R1")
+
+    restore(samples_path(film.piece, "left"), "L1L2L3")
+    for path in [film.address(), fixed] { expect plays(tom.get(path), "L1R1L2..L3..") }
+    expect has_body(tom.get(film.channel("left")), 200, "L1L2L3")
   })
 }
 
@@ -121,6 +136,21 @@ test "a long channel is sent as far as its damage, and ranges away from that sti
     expect has_body(get_range(ann, raw, "14097154-"), 206, samples[14_097_154..])
     for path in [raw, "/pieces/{piece}/channels/x"] {
       expect breaks_off_within(ann.get(path), samples[..12_000_000])
+    }
+  })
+}
+
+test "a download that has begun breaks off where its channel's file has been cut" {
+  samples = noise(1, (2 * block_size + 1_000).round_up(3))
+  with_server(() => {
+    ann = sign_up("ann")
+    piece = add_piece(ann, "s24le")
+    _ = upload(ann, piece, "x", 0, 0, samples)
+    raw = file_path(ann, piece, add_venue(ann, seats_at([0])))
+    write_file(samples_path(piece, "x"), samples[..samples.size - 1])
+    for path in [raw, channel_path(piece, "x")] {
+      reply = ann.get(path)
+      expect breaks_off_within(reply, samples) and reply.bytes().size >= block_size
     }
   })
 }

@@ -33,16 +33,16 @@ test "the title and the venue's name are each cut to 120 bytes, before anything 
 }
 
 test "the name has the same characters replaced as a single channel's" {
-  odd = "a\u{202e}\u{200b}\u{200d}\u{2028}\"; %41:ß"
+  odd = "a\u{202e}\u{200b}\u{200d}\u{2028}\"; %41:ß\\"
   with_server(() => {
     film = Film().titled(odd)
-    film.rewire(hall(), "\\\r\0\t\u{7f}/")  // A channel's name can't have these.
+    film.rewire(hall(), "\r\0\t\u{7f}/")  // A channel's name can't have these.
     film.withdraw()
     film.record(odd, 0, "B1", kind: "sub")
     film.remove("lfe")
     channel = name_of(film.ann.get(film.channel(odd)))
-    expect channel == "a__\u{200d}_\"; %41:ß.raw"
-    expect name_of(film.ann.get(film.address())) == channel.replace(".raw", " - ______.raw")
+    expect channel == "a__\u{200d}_\"; %41:ß_.raw"
+    expect name_of(film.ann.get(film.address())) == channel.replace(".raw", " - _____.raw")
   })
 }
 

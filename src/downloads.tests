@@ -1,8 +1,8 @@
 // Downloads that take several blocks, and what may happen to their channels meanwhile.
-import server/scenarios { TestClient, remove_file, wait, write_bytes_until, write_file }
+import server/scenarios { TestClient, wait, write_bytes_until }
 import ./helpers {
-  add_piece, add_venue, current_path, file_path, get_range, has_body, is_refused, noise, pins_json,
-  request_head, samples_path, seats_at, sign_up, upload, venue_json, with_server,
+  add_piece, add_venue, current_path, file_path, get_range, has_body, noise, pins_json,
+  request_head, seats_at, sign_up, upload, venue_json, with_server,
 }
 import ./sample_files { block_size }
 
@@ -26,55 +26,6 @@ test "a channel of several blocks comes back whole, alone or as a file, and by r
     for (from, upto) in [(79, 81 + block_size), (81, 81 + block_size), (block_size, whole.size)] {
       expect has_body(get_range(ann, path, "{from}-{upto - 1}"), 206, whole[from..upto])
     }
-  })
-}
-
-test "a channel whose file has lost its end is never filled out with silence" {
-  kept = each("", "L1", "L1L2L")
-  with_server(() => {
-    ann = sign_up("ann")
-    piece = add_piece(ann)
-    _ = upload(ann, piece, "solo", 0, 0, "L1L2L3")
-    path = file_path(ann, piece, add_venue(ann, seats_at([0])))
-    write_file(samples_path(piece, "solo"), kept)
-    expect ann.get("/pieces/{piece}/channels/solo").status() == 500
-    expect ann.get(path).status() == 500 and get_range(ann, path, "4-5").status() == 500
-  })
-}
-
-test "a download that has begun breaks off where its channel's file has been cut" {
-  samples = noise(1, long_size)
-  with_server(() => {
-    ann = sign_up("ann")
-    piece = add_piece(ann, "s24le")
-    _ = upload(ann, piece, "solo", 0, 0, samples)
-    write_file(samples_path(piece, "solo"), samples[..long_size - 1])
-    for path in [
-      "/pieces/{piece}/channels/solo",
-      file_path(ann, piece, add_venue(ann, seats_at([0]))),
-    ] {
-      reply = ann.get(path)
-      expect reply.end is :truncated and reply.bytes().size >= block_size
-      expect samples.starts_with(reply.bytes())
-    }
-  })
-}
-
-test "a channel whose file is missing isn't served, until the file is restored" {
-  with_server(() => {
-    ann = sign_up("ann")
-    piece = add_piece(ann)
-    _ = upload(ann, piece, "solo", 0, 0, "L1L2")
-    venue = add_venue(ann, seats_at([0]))
-    paths = [
-      "/pieces/{piece}/channels/solo",
-      file_path(ann, piece, venue),
-      current_path(piece, venue),
-    ]
-    remove_file(samples_path(piece, "solo"))
-    for path in paths { expect is_refused(ann.get(path), 500, "damaged_channel") }
-    write_file(samples_path(piece, "solo"), "L1L2")
-    for path in paths { expect ann.get(path).body == "L1L2" }
   })
 }
 

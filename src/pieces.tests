@@ -1,6 +1,6 @@
 import tasks
 import server/scenarios
-import ./helpers { add_piece, channel_path, sign_up, upload, with_server }
+import ./helpers { add_piece, sign_up, upload, with_server }
 
 with scenarios
 
@@ -27,20 +27,12 @@ test "a piece needs a known format and a real sample rate" {
   })
 }
 
-test "a title has up to 200 characters, and a channel's name up to 100" {
+test "a title has up to 200 characters" {
   with_server(() => {
     ann = sign_up("ann")
     for (count, status) in [(0, 400), (200, 201), (201, 400)] {
       start = `{"sample_rate":48000,"sample_format":"s16le","title":"`
       expect ann.post("/pieces", start + "ö".repeat(count) + `"}`).status() == status
-    }
-
-    (id, letter) = (add_piece(ann), "ö")
-    expect upload(ann, id, letter.repeat(101), 0, 0, "ab").status() == 400
-    expect upload(ann, id, "a\r\nb: c", 0, 0, "ab").status() == 400
-    for name in [letter.repeat(100), `a "b"; c`] {
-      expect upload(ann, id, name, 0, 0, "ab").status() == 201
-      expect ann.get(channel_path(id, name)).body == "ab"
     }
   })
 }

@@ -10,7 +10,7 @@ test "a bare range can't resume the current file or a single channel" {
     film = Film.stereo()
     (tom, raw, left) = (film.tom, film.address(), film.channel("left"))
     for path in [raw, film.address("wav"), left] {
-      for range in ["2-", "1-", "0-1", "-2", "4-", "0-0,2-", "0-,0-", "x"] {
+      for range in ["2-", "1-", "0-1", "-2", "-4", "4-", "12-", "0-0,2-", "0-,0-", "x"] {
         refusal = get_range(tom, path, range)
         expect is_refused(refusal, 409, "cannot_resume")
         expect refusal.contains("discard the partial download and start again")
@@ -42,15 +42,6 @@ test "an address's own refusals come before that of a range" {
     for path in [film.address(), film.channel("left")] {
       expect get_range(anonymous(), path, "2-").status() == 401
       expect get_range(film.tom, path, "2-").status() == 404
-    }
-  })
-}
-
-test "a bare range is refused, since an edit could come before the next one" {
-  with_server(() => {
-    film = Film()
-    for range in ["0-1", "2-", "-4", "12-"] {
-      expect is_refused(get_range(film.tom, film.address(), range), 409, "cannot_resume")
     }
   })
 }
