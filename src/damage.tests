@@ -6,8 +6,9 @@ import server/scenarios {
   set_disk_fault, start, wait, write_file,
 }
 import ./helpers {
-  Film, add_piece, add_venue, channel_path, checksums_path, file_id, file_path, get_range, has_body,
-  has_files_for, noise, plays, samples_path, seats_at, sign_up, upload, with_server,
+  Film, add_piece, add_venue, channel_path, checksums_path, file_id, file_path, get_range, hall,
+  has_body, has_files_for, is_refused, noise, plays, samples_path, seats_at, sign_up, upload,
+  with_server,
 }
 import ./sample_files { block_size }
 
@@ -63,6 +64,31 @@ test "the current file names a damaged channel, until it's restored" {
 
     change_byte(samples_path(film.piece, "centre"), 1)
     expect has_body(film.tom.get(film.address()), 200, "L1R1C1B1\0\0\0\0")
+  })
+}
+
+test "damage in the last page of a whole block is found, and spares the first" {
+  samples = noise(1, 1_048_576)
+  with_server(() => {
+    film = Film.stereo_draft()
+    film.remove("right")
+    film.record("left", 30, samples)
+    change_byte(samples_path(film.piece, "left"), samples.size - 1)
+    raw = film.in_venue(hall()[..1]).plan().text_at("raw.path")
+    for path in [film.channel("left"), raw] {
+      expect is_refused_as_damaged(film.ann.get(path), "left")
+    }
+
+    expect has_body(get_range(film.ann, raw, "0-1"), 206, samples[..2])
+  })
+}
+
+test "bytes that have been added to the end of a channel's file are ignored" {
+  with_server(() => {
+    film = Film.stereo_draft()
+    write_file(samples_path(film.piece, "left"), "L1XX")
+    expect has_body(film.ann.get(film.channel("left")), 200, "L1")
+    expect has_body(film.ann.get(film.address()), 200, "L1R1")
   })
 }
 
@@ -325,6 +351,45 @@ test "a shortage or a single failed read isn't taken for damage" {
     reply = simulate(replay: fault, () => film.tom.get(film.address()))
     expect not reply.contains("damaged_channel") and not since.was_logged("damaged")
     expect has_body(film.tom.get(film.address()), 200, "L1R1")
+  })
+}
+
+// The server waits 100 ms before it tries the disk again, and the edit comes meanwhile.
+test "a download that meets an outage of the disk gets 503, unless an edit has overtaken it" {
+  (is_current, is_edited) = (each(false, true), each(false, true))
+  faults = "error(Disk.open, 1, failed(other)), error(Disk.open, 2, failed(other))"
+  with_server(() => {
+    film = Film.stereo_draft()
+    path = if is_current { film.address() } else { film.plan().text_at("raw.path") }
+    (reply, _) = simulate(replay: faults, () => {
+      tasks.all(
+        () => film.ann.get(path),
+        () => {
+          wait(20ms)
+          if is_edited { film.remove("right") }
+        },
+      )
+    })
+
+    expect match (is_edited, is_current) {
+      (false, _) => reply.status() == 503
+      (true, false) => is_refused(reply, 410, "arrangement_changed")
+      (true, true) => plays(reply, "L1..")
+    }
+  })
+}
+
+test "an unreadable file of checksums fails a download and names no channel, until it's removed" {
+  with_server(() => {
+    film = Film.stereo_draft()
+    checksums = checksums_path(film.piece, "left")
+    Mishap.denied.befall(checksums, "")
+    reply = film.ann.get(film.address())
+    expect reply.status() == 500 and not reply.contains("damaged_channel")
+
+    main_host().edit_disk(disk => disk.denied.clear())
+    remove_file(checksums)
+    expect has_body(film.ann.get(film.address()), 200, "L1R1") and has_files_for(2)
   })
 }
 

@@ -1,6 +1,6 @@
 import tasks
 import server/scenarios
-import ./helpers { add_piece, sign_up, upload, with_server }
+import ./helpers { Film, add_piece, sign_up, upload, with_server }
 
 with scenarios
 
@@ -59,6 +59,27 @@ test "every member sees a published piece, and nobody changes it until it's with
     expect ann.post("/pieces/{id}/withdraw", "").status() == 204
     expect bo.get("/pieces/{id}/channels/left").status() == 404
     expect upload(ann, id, "left", 30, 0, "cd").status() == 200
+  })
+}
+
+fn names_in(listing: scenarios.Reply) -> List<Text> {
+  List.filled_by(listing.int_at("items.size"), i => listing.text_at("items.{i}.name"))
+}
+
+test "published pieces are listed by the bytes of their titles, and one's own from the oldest" {
+  with_server(() => {
+    ann = Film.stereo_draft().ann
+    for title in ["Wind", "Rain", "ash", "Étude"] {
+      piece = add_piece(ann, title: title)
+      _ = upload(ann, piece, "solo", 0, 0, "ab")
+      expect ann.post("/pieces/{piece}/publish", "").status() == 204
+    }
+
+    expect names_in(ann.get("/pieces")) == ["Rain", "Wind", "ash", "Étude"]
+    expect names_in(ann.get("/me/pieces")) == ["Film", "Wind", "Rain", "ash", "Étude"]
+    for (limit, status) in [(0, 400), (1, 200), (200, 200), (201, 400)] {
+      expect ann.get("/pieces?limit={limit}").status() == status
+    }
   })
 }
 

@@ -1,7 +1,9 @@
 // Downloads that are resumed at an address whose bytes an edit can change.
 import random
-import server/scenarios { TestClient, anonymous }
-import ./helpers { Film, get_range, hall, has_body, is_refused, noise, plays, upload, with_server }
+import server/scenarios { TestClient, anonymous, remove_file }
+import ./helpers {
+  Film, get_range, hall, has_body, is_refused, noise, plays, samples_path, upload, with_server,
+}
 
 with scenarios
 
@@ -43,6 +45,21 @@ test "an address's own refusals come before that of a range" {
       expect get_range(anonymous(), path, "2-").status() == 401
       expect get_range(film.tom, path, "2-").status() == 404
     }
+  })
+}
+
+test "a bare range is refused before a lost channel is noticed, even for a HEAD" {
+  with_server(() => {
+    film = Film.stereo_draft()
+    (ann, resuming) = (film.ann, film.ann.with_header("range", "bytes=1-"))
+    remove_file(samples_path(film.piece, "left"))
+    for path in [film.address(), film.channel("left")] {
+      expect is_refused(resuming.get(path), 409, "cannot_resume")
+      expect resuming.call("HEAD", path, "").status() == 409
+      expect ann.call("HEAD", path, "").status() == 500
+    }
+
+    expect has_body(get_range(ann, film.plan().text_at("raw.path"), "2-"), 206, "R1")
   })
 }
 

@@ -32,6 +32,17 @@ test "a late repeat gets the first reply, and leaves the newer upload alone" {
   })
 }
 
+test "a repeat has to give the same parameters in the same order" {
+  with_server(() => {
+    film = Film.stereo_draft()
+    (keyed, path) = (film.ann.with_header("idempotency-key", "a"), film.channel("solo"))
+    expect keyed.call_with_bytes("PUT", "{path}?azimuth=0&offset=0", "S1").status() == 201
+    reordered = keyed.call_with_bytes("PUT", "{path}?offset=0&azimuth=0", "S1")
+    expect is_refused(reordered, 409, "key_reused")
+    expect keyed.call_with_bytes("PUT", "{path}?azimuth=0&offset=0&x=1", "S1").status() == 400
+  })
+}
+
 test "a repeat gets the first reply even if the piece and the disk have no room for it" {
   set_time_limit(120s)
   with_server(() => {

@@ -1,12 +1,16 @@
+import codec
 import gzip
 import multipart
 import random
+import sha256
 import tasks
 import server/scenarios {
   TestClient, close, count_files_containing, day, kill, main_host, move_clock, power_loss,
   set_disk_fault, start, wait, write, write_bytes,
 }
-import ./helpers { add_piece, has_files_for, noise, request_head, sign_up, upload, with_server }
+import ./helpers {
+  Film, add_piece, has_files_for, noise, request_head, sign_up, upload, with_server,
+}
 
 with scenarios
 
@@ -146,6 +150,19 @@ test "however a file is sent, the channel becomes exactly that file or stays as 
         :gzipped | :in_a_form => 415
       }
     }
+  })
+}
+
+test "an upload's own digest isn't checked, and the reply has the hash of what was stored" {
+  header = each(
+    ("content-digest", "sha-256=:{codec.base64(sha256.sha256("S1"))}:"),
+    ("content-md5", codec.base64(List.filled(16, u8(0)))),
+  )
+  with_server(() => {
+    film = Film.stereo_draft()
+    film.record("solo", 0, "S1")
+    reply = upload(film.ann.with_header(header.0, header.1), film.piece, "solo", 0, 0, "S2")
+    expect reply.status() == 200 and reply.text_at("sha256") == codec.hex(sha256.sha256("S2"))
   })
 }
 
