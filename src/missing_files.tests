@@ -1,8 +1,7 @@
 // What the server says, soon after starting, about channels whose files are missing.
 import random
 import server/scenarios {
-  checkpoint, day, kill, main_host, remove_file, set_disk_fault, start, stored_rows, wait,
-  write_file,
+  checkpoint, day, kill, main_host, remove_file, start, stored_rows, wait, write_file,
 }
 import ./helpers { Film, add_piece, file_id, has_body, samples_path, sign_up, upload, with_server }
 
@@ -88,20 +87,25 @@ test "every channel of the widest piece is logged" {
   })
 }
 
+// A scene's stalled disk doesn't hold up looking for a file, so the disk is busy instead. The
+// server then looks for `left` once a second, with `right` still to come.
 test "a slow search holds up no request, and doesn't log a channel that's replaced meanwhile" {
+  faults = List.filled_by(20, n => "error(FileInfo.stat, {n + 1}, failed(busy))")
   with_server(() => {
-    film = Film.stereo()
+    film = Film.stereo_draft()
     kill()
-    set_disk_fault(:stalled(samples_path(film.piece, "left")))
+    remove_file(samples_path(film.piece, "left"))
     since = checkpoint()
-    start([])
-    wait(1s)
-    film.withdraw()
-    film.record("right", -30, "R2")
-    expect has_body(film.ann.get(film.channel("right")), 200, "R2")
-    wait(10s)
-    set_disk_fault(:ok)
-    wait(10s)
-    expect not since.was_logged("missing")
+    simulate(replay: faults.join(", "), () => {
+      start([])
+      film.record("right", -30, "R2")
+      expect has_body(film.ann.get(film.channel("right")), 200, "R2")
+      wait(10s)
+      expect not since.was_logged("missing") and channel_files().size == 3
+      wait(20s)
+    })
+
+    lines = since.log_lines().filter(line => line.contains("missing"))
+    expect lines.size == 1 and lines[0].contains(file_id(film.piece, "left"))
   })
 }
