@@ -7,11 +7,12 @@ import server/rules
 import server/verbs { Verbs }
 import ./access
 import ./direction { Azimuth, Direction, Elevation }
+import ./downloads
 import ./kind { Kind }
 import ./piece { Channel, ChannelName, Piece }
 import ./pieces
 import ./resuming
-import ./sample_files { Damaged, upload_time_limit }
+import ./sample_files { upload_time_limit }
 import ./samples { max_channel_bytes, Offset }
 import ./state { database }
 import ./upload_keys
@@ -104,17 +105,15 @@ fn store_channel(
 
 // This serves no ranges, since the channel could be replaced between two of them.
 fn download(caller: SignedIn<Text>, edit out: http.Stream, request: Request, id: Str, name: Str) {
-  file = database.read(request, state => {
-    error.found(access.visible_piece(state, caller, id).channels.get(name)).file
+  piece = database.read(request, state => access.visible_piece(state, caller, id))
+  file = error.found(piece.channels.get(name)).file
+  resuming.refuse_bare_range(request, "discard the partial download and start again")
+  outcome = downloads.send(piece, http.download("{name}.raw", []), edit out, to => {
+    to.set_length(file.size)
+    _ = sample_files.write(file, edit to)
   })
 
-  resuming.refuse_bare_range(request, "discard the partial download and start again")
-  out.send_with(http.download("{name}.raw", []), to => {
-    to.set_length(file.size)
-    _ = sample_files.write(name, file, edit to)
-  }) catch Damaged(damaged) {
-    damaged.report(edit out)
-  }
+  if outcome is :interrupted(failure) { fail failure }
 }
 
 fn delete(caller: SignedIn<Text>, request: Request, id: Str, name: Str) -> http.Response {

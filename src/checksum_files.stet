@@ -13,12 +13,13 @@ import server/http
 import server/mailbox
 import ./checksums { entries_size, entry_size, page_size, Summer }
 import ./piece { SampleFile }
-import ./sample_files { Lost, block_size, checksums_path, path_of, read_unchecked }
+import ./sample_files { Unreadable, block_size, checksums_path, path_of, read_unchecked }
 
 // `size` bytes of a file, from the start of a page.
 pub data Pages { file: SampleFile, first: Size, size: Size }
 
-pub type Answer = entries(List<u8>) | damaged | failed(error.Error)
+// Carries the result of `find_entries`, or its failure, back from the task that ran it.
+pub type Answer = entries(List<u8>) | unreadable(Unreadable) | failed(error.Error)
 
 pub locked port Rebuilder = mailbox.Mailbox<Pages, Answer>
 
@@ -27,32 +28,40 @@ pub fn add_upkeep(edit router: http.Router<Text>) {
     // The entries that couldn't be saved, so that a full disk doesn't stop a concert.
     var unsaved = Map<Text, List<u8>>()
     while mailbox.receive(Rebuilder) is some((ticket, pages)) {
-      found = answer(pages, edit unsaved) catch e {
+      answer = Answer.entries(find_entries(pages, edit unsaved)) catch e {
         match e {
-          Lost(_) => :damaged
+          Unreadable(file) => :unreadable(file)
           error.Error(failure) => :failed(failure)
         }
       }
 
-      Rebuilder.reply(ticket, found)
+      Rebuilder.reply(ticket, answer)
     }
   })
 }
 
-pub fn are_intact(file: SampleFile, first_page: Size, bytes: [u8]) -> Bool {
+// Fails with `Unreadable` unless these pages of the file are as they were uploaded.
+pub fn check(file: SampleFile, first_page: Size, bytes: [u8]) {
   // Pages never pass for want of checksums.
-  claim if succeeds and result {
+  claim if succeeds {
     any checksums.judge(id, first, judged, _) returned :intact {
       id == file.id and first == first_page and judged == bytes
     }
   }
 
   pages = Pages { file, first: first_page, size: bytes.size }
-  verdict = checksums.judge(file.id, first_page, bytes, read_entries(pages))
-  if verdict is not :unknown { return verdict is :intact }
+  var verdict = checksums.judge(file.id, first_page, bytes, read_entries(pages))
+  if verdict is :unknown {
+    verdict = checksums.judge(file.id, first_page, bytes, rebuild(pages))
+  }
+
+  if verdict is not :intact { fail Unreadable { file_id: file.id } }
+}
+
+fn rebuild(pages: Pages) -> List<u8> {
   match mailbox.call(Rebuilder, pages, is_read_only: true) {
-    :entries(entries) => checksums.judge(file.id, first_page, bytes, entries) is :intact
-    :damaged => false
+    :entries(entries) => entries
+    :unreadable(file) => fail file
     :failed(failure) => fail failure
   }
 }
@@ -72,25 +81,25 @@ fn read_some(file: SampleFile, from: Size, size: Size) -> List<u8> {
   bytes
 }
 
-fn answer(pages: Pages, edit unsaved: Map<Text, List<u8>>) -> Answer {
+fn find_entries(pages: Pages, edit unsaved: Map<Text, List<u8>>) -> List<u8> {
   file = pages.file
-  if unsaved.get(file.id) is some(entries) { return :entries(pages.entries_in(entries)) }
+  if unsaved.get(file.id) is some(entries) { return pages.entries_in(entries) }
 
   // They may have been made for an earlier caller, while this one waited.
   stored = read_entries(pages)
-  if checksums.has_sums(file.id, pages.first, pages.size, stored) { return :entries(stored) }
+  if checksums.has_sums(file.id, pages.first, pages.size, stored) { return stored }
 
   // Damage that's found this way could be anywhere. It's noted after where the entries go, and
   // stands until the file changes, as when it's restored from a backup.
   (note, note_at) = (damage_note(file), entries_size(file.size))
-  if read_some(file, note_at, note.size) == note.bytes { return :damaged }
+  if read_some(file, note_at, note.size) == note.bytes { fail Unreadable { file_id: file.id } }
   entries = read_through(file) else {
     _ = try_save(file, note_at, note)
-    return :damaged
+    fail Unreadable { file_id: file.id }
   }
 
   if not try_save(file, 0, entries) { unsaved[file.id] = entries }
-  :entries(pages.entries_in(entries))
+  pages.entries_in(entries)
 }
 
 fn Pages.entries_in(self, all: [u8]) -> List<u8> {
@@ -99,7 +108,7 @@ fn Pages.entries_in(self, all: [u8]) -> List<u8> {
 
 fn damage_note(file: SampleFile) -> Text {
   found = file_details.metadata(path_of(file.id), follow: true) catch e { fail e.error() }
-  details = found else fail Lost {}
+  details = found else fail Unreadable { file_id: file.id }
   "damaged as of {details.changed}\n"
 }
 

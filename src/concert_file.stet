@@ -23,14 +23,12 @@ pub table Container | media_type: Str {
 // would take most of the time. So they're read for a stretch of at least this many frames.
 const min_frames_read = 4_096
 
-// A header, and then the interleaved samples. `sources` has each output's stored channel, and
-// `names` has what it's called, for saying which one is damaged.
+// A header, and then the interleaved samples. `sources` has each output's stored channel.
 pub type ConcertFile {
   pub readonly container: Container,
   header: List<u8>,
   layout: Layout,
   sources: List<SampleFile?>,
-  names: List<Text?>,
 }
   claim @sources.size == @layout.tracks.size
   claim every output, source in @sources {
@@ -95,7 +93,7 @@ pub fn ConcertFile.new(arranged: Arrangement, container: Container) -> ConcertFi
   }
 
   sources = arranged.parts.map(part => part?.channel.file)
-  ConcertFile { container, header, layout, sources, names: arranged.parts.map(part => part?.name) }
+  ConcertFile { container, header, layout, sources }
 }
 
 // The padding needs no code of its own, since all that follows the last frame is zero.
@@ -110,7 +108,7 @@ pub fn ConcertFile.size(self) -> Size {
 // A hash of everything that the file's bytes depend on, and of nothing else.
 pub fn ConcertFile.fingerprint(self) -> Text {
   // A new field won't compile until it's listed here.
-  ConcertFile { container, header, layout, sources, names: _ } = self
+  ConcertFile { container, header, layout, sources } = self
   var hash = sha256.Sha256.new()
   hash.add("{container.name} {codec.hex(header)} {layout.width}\n")
   for output, track in layout.tracks {
@@ -209,8 +207,7 @@ fn ConcertFile.read_excerpts(self, bytes: Span) -> List<List<u8>> {
     needed = @layout.needed(output, bytes)
     excerpts.push(
       if source is some(file) and needed.size() > 0 {
-        name = @names[output] else panic("a stored channel has a name")
-        sample_files.read(name, file, needed.from, needed.upto)
+        sample_files.read(file, needed.from, needed.upto)
       } else {
         []
       }

@@ -9,9 +9,10 @@ import ./access
 import ./arrangement { Arrangement }
 import ./concert_file { ConcertFile, Container }
 import ./direction
+import ./downloads { Outcome }
 import ./interleave { Span }
+import ./piece { Piece }
 import ./resuming
-import ./sample_files { Damaged }
 import ./state { database }
 
 pub fn add_routes(edit router: http.Router<Text>) {
@@ -65,29 +66,24 @@ fn describe_file(id: Str, venue: Str, file: ConcertFile) -> FileResponse {
   FileResponse { path: "/pieces/{id}/files/{venue}-{file.name()}", size: file.size() }
 }
 
-// Finds the file that `describe_file` gave this address to, unless its bytes would now be
-// different.
-fn find_file(caller: SignedIn<Text>, request: Request, id: Str, name: Str) -> ConcertFile {
+// Finds the file that `describe_file` gave this address to, and its piece, unless its bytes would
+// now be different.
+fn find_file(caller: SignedIn<Text>, request: Request, id: Str, name: Str) -> (ConcertFile, Piece) {
   (venue, some(file_name)) = name.cut_last('-') else fail error.not_found()
   container = error.found(Container.all.first_where(each => name.ends_with(".{each.name}")))
-  file = ConcertFile(find_arrangement(caller, request, id, venue), container)
-  if file.name() == file_name { return file }
+  arranged = find_arrangement(caller, request, id, venue)
+  file = ConcertFile(arranged, container)
+  if file.name() == file_name { return (file, arranged.piece) }
   fail error.new(410, "this isn't the arrangement's current file", code: "arrangement_changed")
 }
 
 fn download(caller: SignedIn<Text>, edit out: http.Stream, request: Request, id: Str, name: Str) {
-  file = find_file(caller, request, id, name)
-  send(file, file.name(), :fixed, request, edit out) catch e {
-    match e {
-      Damaged(damaged) => damaged.report(edit out)
-      error.Error(failure) => {
-        // A channel also can't be read if it has just been deleted. Say so, and don't invite a
-        // retry.
-        if failure.status == 503 { _ = find_file(caller, request, id, name) }
-        fail failure
-      }
-    }
-  }
+  (file, piece) = find_file(caller, request, id, name)
+  :interrupted(failure) = send(file, piece, file.name(), :fixed, request, edit out) else return
+
+  // If an edit has done away with this address, say so, and don't invite a retry.
+  _ = find_file(caller, request, id, name)
+  fail failure
 }
 
 fn download_raw(
@@ -127,23 +123,13 @@ fn download_current(
     )
     file = ConcertFile(arranged, container)
     name = download_name(arranged.piece.title, arranged.venue.name, container)
-    send(file, name, :current, request, edit out) catch e {
-      match e {
-        Damaged(damaged) => damaged.report(edit out)
-        error.Error(failure) => {
-          // A channel may have just been replaced or deleted. If nothing has been sent, start
-          // again.
-          if failure.status == 503 and out.status() == 0 {
-            latest = find_arrangement(caller, request, id, venue)
-            if latest.piece.channels != arranged.piece.channels { continue }
-          }
+    outcome = send(file, arranged.piece, name, :current, request, edit out)
+    :interrupted(failure) = outcome else return
 
-          fail failure
-        }
-      }
-    }
-
-    return
+    // Start again if nothing has been sent, and the channels have changed.
+    if out.status() != 0 { fail failure }
+    latest = find_arrangement(caller, request, id, venue)
+    if latest.piece.channels == arranged.piece.channels { fail failure }
   }
 }
 
@@ -220,22 +206,32 @@ fn choose_answer(
   }
 }
 
-fn send(file: ConcertFile, name: Str, address: Address, request: Request, edit out: http.Stream) {
+fn send(
+  file: ConcertFile,
+  piece: Piece,
+  name: Str,
+  address: Address,
+  request: Request,
+  edit out: http.Stream,
+) -> Outcome {
   size = file.size()
   version = http.Version { tag: file.fingerprint(), size }
   head = download_head(file.container, name)
     .header("etag", version.etag())
     .header("accept-ranges", "bytes")
   match choose_answer(request, version, address) {
-    :full => out.send_with(head, to => {
+    :full => downloads.send(piece, head, edit out, to => {
       to.set_length(size)
       _ = file.write(Span { from: 0, upto: size }, edit to)
     })
-    :partial(from, upto) => out.send_with(head, to => {
+    :partial(from, upto) => downloads.send(piece, head, edit out, to => {
       to.set_range(from, upto, size)
       _ = file.write(Span { from, upto }, edit to)
     })
-    :not_modified => out.send(http.ConditionalResult.not_modified.empty_response(version))
+    :not_modified => {
+      out.send(http.ConditionalResult.not_modified.empty_response(version))
+      :answered
+    }
     :precondition_failed => fail error.new(412, "the file has another tag")
     :unsatisfiable => fail http.range_error(size)
   }

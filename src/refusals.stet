@@ -9,10 +9,12 @@ pub fn naming_channel(take refusal: error.Error, name: Str) -> error.Error {
 }
 
 pub fn respond(request: Request, failure: error.Error) -> Response {
-  [("channel", name)] = failure.attachments() else return http.coded_errors(request, failure)
-  body = json.object()
-    .put("error", failure.client_code())
-    .put("message", failure.public_message())
-    .put("channel", name.utf8() else panic("a channel's name is text"))
-  http.json(failure.status, body.finish())
+  [("channel", bytes)] = failure.attachments() else return http.coded_errors(request, failure)
+  name = bytes.utf8() else panic("a channel's name is text")
+  reply_naming_channel(failure.status, failure.client_code(), failure.public_message(), name)
+}
+
+pub fn reply_naming_channel(status: u16, code: Str, message: Str, name: Str) -> Response {
+  body = json.object().put("error", code).put("message", message).put("channel", name)
+  http.json(status, body.finish())
 }

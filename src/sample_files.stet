@@ -6,7 +6,6 @@
 import codec
 import error
 import io
-import json
 import settings
 import sha256
 import tasks
@@ -148,32 +147,12 @@ pub spec fn holds(file: SampleFile, contents: [u8]) -> Bool {
   every path_of(id) returned path { id != file.id or io.holds(path.display(), contents) }
 }
 
-// A file that's missing, short or can't be read.
-pub data Lost {}
+// A file whose samples can't be had, because it's missing, short or unreadable, or they have
+// changed. That's also how it looks just after its channel has been replaced or deleted.
+pub data Unreadable { file_id: Text }
 
-// A channel whose samples have been changed or lost on the disk.
-pub data Damaged { name: Text, file_id: Text }
-
-// A file is removed only after the change that takes it out of its piece. So if no piece has it,
-// the channel has just been replaced or deleted, and this fails with 503.
-fn blame(name: Str, file: SampleFile) -> Damaged {
-  if not database.state().uses_file(file.id) { fail error.unavailable("a channel's file is gone") }
-  Damaged { name, file_id: file.id }
-}
-
-// Answers the download with 500, or breaks it off if it has begun. The library's own replies can't
-// name the channel at that status.
-pub fn Damaged.report(self, edit out: http.Stream) {
-  Log.line("the samples in the file {@file_id} are damaged")
-  body = json.object()
-    .put("error", "damaged_channel")
-    .put("message", "the channel is damaged, so its composer has to upload it again")
-    .put("channel", @name)
-  out.send(http.json(500, body.finish()))
-}
-
-// Returns these bytes of the named channel's file, unless a page of theirs is damaged or lost.
-pub fn read(name: Str, file: SampleFile, from: Size, upto: Size) -> List<u8> {
+// Returns these bytes of the file, unless a page of theirs is `Unreadable`.
+pub fn read(file: SampleFile, from: Size, upto: Size) -> List<u8> {
   require from < upto <= file.size
   claim never uses files except [files.read]
 
@@ -186,7 +165,7 @@ pub fn read(name: Str, file: SampleFile, from: Size, upto: Size) -> List<u8> {
 
   // What it returns is cut from the very pages that passed the check.
   claim if succeeds {
-    any checksum_files.are_intact(checked, first, pages) returned true {
+    any checksum_files.check(checked, first, pages) returned _ {
       start = first * page_size
       identical(checked, file)
         and start <= from
@@ -197,15 +176,12 @@ pub fn read(name: Str, file: SampleFile, from: Size, upto: Size) -> List<u8> {
 
   first_page = from / page_size
   start = first_page * page_size
-  pages = read_unchecked(file, start, min(upto.round_up(page_size), file.size)) catch Lost(_) {
-    fail blame(name, file)
-  }
-
-  if not checksum_files.are_intact(file, first_page, pages) { fail blame(name, file) }
+  pages = read_unchecked(file, start, min(upto.round_up(page_size), file.size))
+  checksum_files.check(file, first_page, pages)
   copy pages[from - start..upto - start]
 }
 
-// This fails with `Lost`, unless the trouble is one that passes, such as too many open files.
+// This fails with `Unreadable`, unless the trouble is one that passes, such as too many open files.
 pub fn read_unchecked(file: SampleFile, from: Size, upto: Size) -> List<u8> {
   require from < upto
   claim never uses files except [files.read]
@@ -223,24 +199,24 @@ pub fn read_unchecked(file: SampleFile, from: Size, upto: Size) -> List<u8> {
       // again, once its folder can be opened.
       _ = tasks.sleep(100ms)
       _ = io.open(settings.Given<Folders>.get().samples) catch outage { fail outage.error() }
-      io.open(path).read_at(from, edit bytes) catch again { fail as_lost(again) }
+      io.open(path).read_at(from, edit bytes) catch again { fail as_unreadable(file, again) }
     } else {
-      fail as_lost(e)
+      fail as_unreadable(file, e)
     }
   }
 
-  if count < bytes.size { fail Lost {} }
+  if count < bytes.size { fail Unreadable { file_id: file.id } }
   bytes
 }
 
-fn as_lost(failure: io.Error) -> Lost {
+fn as_unreadable(file: SampleFile, failure: io.Error) -> Unreadable {
   if failure.reason.is_transient() or failure.reason is :canceled { fail failure.error() }
   if failure.reason is not :missing { Log.line("couldn't read a channel: {failure}") }
-  Lost {}
+  Unreadable { file_id: file.id }
 }
 
 // Adds the whole file to a download, a block at a time.
-pub fn write(name: Str, file: SampleFile, edit to: http.BodyWriter) -> Sent {
+pub fn write(file: SampleFile, edit to: http.BodyWriter) -> Sent {
   claim never uses files except [files.read]
   claim never uses network.io except [Sent.add]
   claim Sent.new.calls.size <= 1
@@ -258,7 +234,7 @@ pub fn write(name: Str, file: SampleFile, edit to: http.BodyWriter) -> Sent {
       }
     }
 
-    sent.add(edit to, read(name, file, from, min(from + block_size, file.size)))
+    sent.add(edit to, read(file, from, min(from + block_size, file.size)))
   }
 
   sent
