@@ -25,6 +25,7 @@ import ./privacy
 import ./refusals
 import ./sample_files
 import ./state { database }
+import ./uploads
 import ./venues
 
 // Only these functions can look inside a stored piece or its pins. The first three claim whom they
@@ -50,6 +51,7 @@ fn add_routes(edit router: http.Router<Text>) {
   accounts.add_routes(edit router)
   pieces.add_routes(edit router)
   channels.add_routes(edit router)
+  uploads.add_routes(edit router)
   venues.add_routes(edit router)
   pins.add_routes(edit router)
   concerts.add_routes(edit router)

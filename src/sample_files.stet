@@ -1,25 +1,15 @@
 // Keeps each channel's samples in a file of its own, which never changes once it's written, and
 // their checksums in another.
-//
-// An upload is listed in the store before its file is made, and the file is synced before a piece
-// refers to it. So a crash loses nothing that was acknowledged, and leaves no file behind for good.
-import codec
-import error
 import io
 import settings
-import sha256
 import tasks
 import server/http
 import server/jobs { Queue }
-import server/rules
 import ./body { Sent }
 import ./checksum_files
-import ./checksums { page_size, Summer }
+import ./checksums { page_size }
 import ./piece { SampleFile }
-import ./samples { has_file_header, header_mark_size }
-import ./state { database, Removals, State, too_late }
-
-pub const upload_time_limit = 8h
+import ./state { database, Removals }
 
 // How much is assembled at a time, and the most that's read from one channel.
 pub const block_size = 1 << 20
@@ -40,105 +30,12 @@ pub fn checksums_path(id: Str) -> Path { "{settings.Given<Folders>.get().checksu
 
 pub fn add_upkeep(edit router: http.Router<Text>) {
   router.background(() => Removals {}.run_calls(database, :one_peer, remove))
-  router.background(() => {
-    jobs.when_due(database, s => s.uploads.times(it => it.deadline), State.abandon_upload)
-  })
 }
 
 // The samples go first, so that checksums which are saved meanwhile are seen to be left over.
 fn remove(job: jobs.Job<Text>) {
   io.remove(path_of(job.value)) catch e { fail e.error() }
   io.remove(checksums_path(job.value)) catch e { fail e.error() }
-}
-
-// Nearly any bytes would pass for samples, so these are only given away by the request's headers.
-fn check_body_is_bare_file(request: http.Request) {
-  if request.header("content-range") is not none {
-    fail error.bad_request("a channel has to be sent whole", code: "partial_upload")
-  }
-
-  coding = request.header("content-encoding") else "identity"
-  is_form = request.media_type() is some(media_type) and media_type.starts_with("multipart/")
-  if is_form or not coding.equals_no_case_ascii("identity") {
-    fail error.new(415, "send the bare samples, not compressed or in a form", code: "not_raw")
-  }
-}
-
-// Saves the request's body, and passes the file to `keep`, which has to call `State.finish_upload`
-// in the change that puts it in a piece. If that doesn't happen, the file is removed.
-pub fn receive(
-  request: http.Request,
-  edit out: http.Stream,
-  keep: fn(SampleFile) -> http.Response fails error.Error,
-) -> http.Response {
-  check_body_is_bare_file(request)
-  id = database.change(rules.no_caller(), (state, tx) => {
-    new_id = tx.new_id()
-    state.uploads.insert(new_id, tx.now + upload_time_limit + 1h)
-    new_id
-  })
-
-  response = keep(save_body(id, request, edit out)) catch e {
-    // Passing a deadline shows as some other failure, such as that the file is gone.
-    is_late = tasks.cancel_reason() is :timed_out or not database.state().uploads.has(id)
-    abandon(id)
-
-    // The library would make a 503 a 500 or a 504, since the request has listed the upload in the
-    // store. But the piece is as it was, so the client may send it again.
-    refusal = if is_late { too_late() } else { e }
-    if refusal.status != 503 or not e.had_no_effect() { fail e }
-    Log.line("an upload got 503: {refusal}")
-    http.coded_errors(request, refusal).with_failure(refusal)
-  }
-
-  if response.is_repeat { abandon(id) }
-  response
-}
-
-// If this fails, the upload is abandoned at its deadline.
-fn abandon(id: Text) {
-  as_cleanup(() => {
-    database.change(rules.no_caller(), (state, tx) => state.abandon_upload(edit tx, id))
-  }) catch _ {}
-}
-
-// This writes straight to the files' own names, so that abandoning the upload removes all of it.
-fn save_body(id: Str, request: http.Request, edit out: http.Stream) -> SampleFile {
-  // All the samples that it has written have been synced.
-  claim if succeeds {
-    result.id == id and any path_of(named) returned path {
-      named == id and any io.File.sync(synced) returned _ { synced.name == path.display() }
-    }
-  }
-
-  claim before io.File.add(_, _) { io.File.sync never called }
-
-  var hash = sha256.Sha256.new(), summer = Summer(id), start = List<u8>()
-  {
-    (file, sums) = (io.open_to_write(path_of(id)), io.open_to_write(checksums_path(id)))
-    out.each_chunk(request, chunk => {
-      start.extend(chunk.first_items(header_mark_size - start.size))
-      if has_file_header(start) {
-        fail error.new(
-          415,
-          "this is an audio file, so send its samples without a header",
-          code: "not_raw",
-        )
-      }
-
-      hash.add(chunk)
-      file.add(chunk)
-      sums.add(summer.add(chunk))
-    })
-
-    sums.add(summer.end_page())
-    file.sync()
-    sums.sync()
-  } catch io.Error(e) {
-    fail e.no_effect_error()
-  }
-
-  SampleFile { id, size: hash.size(), sha256: codec.hex(hash.digest()) }
 }
 
 // Whether every read of this file so far has agreed with `contents`, which may be shorter than

@@ -1,5 +1,4 @@
 // The stored data, and the rules that every change to it has to pass.
-import error
 import system
 import server/jobs
 import server/private_rows { Private }
@@ -123,17 +122,12 @@ pub fn State.remove_pins_of(edit self, edit tx: Tx, id: Str) {
   }
 }
 
-pub fn too_late() -> error.Error {
-  error.with_client_message(
-    error.unavailable("an upload passed its deadline"),
-    "the upload took too long",
-  )
-}
-
-// An upload that has been abandoned can't be finished, since its file may be gone.
-pub fn State.finish_upload(edit self, file_id: Str) {
-  if not @uploads.has(file_id) { fail too_late() }
+// Returns false if the upload has been abandoned. It can't be finished then, since its file may be
+// gone.
+pub fn State.finish_upload(edit self, file_id: Str) -> Bool {
+  if not @uploads.has(file_id) { return false }
   @uploads.remove(file_id)
+  true
 }
 
 // This is also safe after a change that may or may not have finished the upload.

@@ -128,7 +128,7 @@ test "an upload that has been abandoned can't be finished" {
   var state = State {}, tx = saved_state.fake_tx("", Moment.epoch())
   for id in ["late", "in time"] { state.uploads.insert(id, Moment.epoch()) }
   state.abandon_upload(edit tx, "late")
-  expect state.finish_upload("late") fails error.Error { status: 503, .. }
-  expect state.finish_upload("in time") succeeds
+  expect not state.finish_upload("late")
+  expect state.finish_upload("in time")
   expect state.uploads.all().keys().is_empty()
 }
