@@ -4,9 +4,9 @@ import server/http { Request, SignedIn }
 import server/private_rows { Private }
 import server/verbs { Verbs }
 import ./access
+import ./checked_reads
 import ./downloads
 import ./resuming
-import ./sample_files
 import ./state { database }
 
 pub fn add_routes(edit router: http.Router<Text>) {
@@ -21,7 +21,7 @@ fn download(caller: SignedIn<Text>, edit out: http.Stream, request: Request, id:
   resuming.refuse_bare_range(request, "discard the partial download and start again")
   outcome = downloads.send(piece, http.download("{name}.raw", []), edit out, to => {
     to.set_length(file.size)
-    _ = sample_files.write(file, edit to)
+    _ = checked_reads.write(file, edit to)
   })
 
   if outcome is :interrupted(failure) { fail failure }

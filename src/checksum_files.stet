@@ -12,8 +12,9 @@ import tasks
 import server/http
 import server/mailbox
 import ./checksums { entries_size, entry_size, page_size, Summer }
+import ./folders { checksums_path, samples_path }
 import ./piece { SampleFile }
-import ./sample_files { Unreadable, block_size, checksums_path, path_of, read_unchecked }
+import ./sample_files { Unreadable, block_size, read_unchecked }
 
 // `size` bytes of a file, from the start of a page.
 pub data Pages { file: SampleFile, first: Size, size: Size }
@@ -107,7 +108,7 @@ fn Pages.entries_in(self, all: [u8]) -> List<u8> {
 }
 
 fn damage_note(file: SampleFile) -> Text {
-  found = file_details.metadata(path_of(file.id), follow: true) catch e { fail e.error() }
+  found = file_details.metadata(samples_path(file.id), follow: true) catch e { fail e.error() }
   details = found else fail Unreadable { file_id: file.id }
   "damaged as of {details.changed}\n"
 }
@@ -135,7 +136,7 @@ fn try_save(file: SampleFile, at: Size, bytes: [u8]) -> Bool {
     sums.sync()
 
     // The channel may have been deleted while it was being read.
-    if not io.exists(path_of(file.id)) { io.remove(path) }
+    if not io.exists(samples_path(file.id)) { io.remove(path) }
   } catch e {
     Log.line("couldn't save a channel's checksums: {e}")
     return false

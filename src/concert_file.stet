@@ -6,6 +6,7 @@ import sha256
 import server/http { BodyWriter }
 import ./arrangement { Arrangement, Part }
 import ./body { Sent }
+import ./checked_reads
 import ./interleave { Layout, Span, Track }
 import ./piece { Piece, SampleFile }
 import ./pin { Pin }
@@ -207,7 +208,7 @@ fn ConcertFile.read_excerpts(self, bytes: Span) -> List<List<u8>> {
     needed = @layout.needed(output, bytes)
     excerpts.push(
       if source is some(file) and needed.size() > 0 {
-        sample_files.read(file, needed.from, needed.upto)
+        checked_reads.read(file, needed.from, needed.upto)
       } else {
         []
       }

@@ -15,14 +15,17 @@ import server/saved_state
 import ./access
 import ./accounts
 import ./channels
+import ./checked_reads
 import ./checksum_files { Rebuilder }
 import ./concerts
+import ./folders
 import ./join_code { JoinCode }
 import ./missing_files
 import ./pieces
 import ./pins
 import ./privacy
 import ./refusals
+import ./removals
 import ./sample_files
 import ./state { database }
 import ./uploads
@@ -41,7 +44,10 @@ claim never uses private_rows.read_as except [
 claim never uses private_rows.Private.read_for_index except [state.PieceIndexes.add_keys]
 
 // No route reads a channel's samples except through the check for damage.
-claim never uses sample_files.read_unchecked except [sample_files.read, checksum_files.read_through]
+claim never uses sample_files.read_unchecked except [
+  checked_reads.read,
+  checksum_files.read_through,
+]
 
 // Nobody becomes a member except by the route that checks the join code.
 claim never uses account.sign_up_with_rules except [accounts.join]
@@ -55,7 +61,7 @@ fn add_routes(edit router: http.Router<Text>) {
   venues.add_routes(edit router)
   pins.add_routes(edit router)
   concerts.add_routes(edit router)
-  sample_files.add_upkeep(edit router)
+  removals.add_upkeep(edit router)
   checksum_files.add_upkeep(edit router)
   missing_files.add_upkeep(edit router)
   router.health("/healthz", () => true)
@@ -85,7 +91,7 @@ fn main() {
   // Check the settings first, since opening the data may upgrade it, and that can't be undone.
   http_config.validate(host)
   with saved_state.Store = database.open() {
-    with settings.Given = settings.give(sample_files.open_folders()),
+    with settings.Given = settings.give(folders.create()),
         settings.Given = settings.give(join_code),
         Rebuilder = mailbox.new() {
       // Up to four cores serve requests. They share what's provided above, and each has its own

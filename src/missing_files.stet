@@ -4,7 +4,7 @@ import cores
 import io
 import tasks
 import server/http
-import ./sample_files { path_of }
+import ./folders
 import ./state { database }
 
 // The store's rows are read this many at a time, so that none are held while the disk is slow.
@@ -23,7 +23,7 @@ fn log_all() {
     if batch.is_empty() { return }
     for (piece_id, file_id) in batch {
       // The channel may have been replaced or deleted since the batch was read.
-      if is_missing(path_of(file_id)) and database.state().uses_file(file_id) {
+      if is_missing(folders.samples_path(file_id)) and database.state().uses_file(file_id) {
         Log.line("the file {file_id} of a channel in the piece {piece_id} is missing")
       }
 

@@ -16,10 +16,10 @@ import server/verbs { Verbs }
 import ./access
 import ./checksums { Summer }
 import ./direction { Azimuth, Direction, Elevation }
+import ./folders { checksums_path, samples_path }
 import ./kind { Kind }
 import ./piece { Channel, ChannelName, Piece, SampleFile }
 import ./pieces
-import ./sample_files { checksums_path, path_of }
 import ./samples { has_file_header, header_mark_size, max_channel_bytes, Offset }
 import ./state { database, State }
 
@@ -143,7 +143,7 @@ fn check_body_is_bare_file(request: Request) {
 fn save_body(id: Str, request: Request, edit out: http.Stream) -> SampleFile {
   // All the samples that it has written have been synced.
   claim if succeeds {
-    result.id == id and any path_of(named) returned path {
+    result.id == id and any samples_path(named) returned path {
       named == id and any io.File.sync(synced) returned _ { synced.name == path.display() }
     }
   }
@@ -152,7 +152,7 @@ fn save_body(id: Str, request: Request, edit out: http.Stream) -> SampleFile {
 
   var hash = sha256.Sha256.new(), summer = Summer(id), start = List<u8>()
   {
-    (file, sums) = (io.open_to_write(path_of(id)), io.open_to_write(checksums_path(id)))
+    (file, sums) = (io.open_to_write(samples_path(id)), io.open_to_write(checksums_path(id)))
     out.each_chunk(request, chunk => {
       start.extend(chunk.first_items(header_mark_size - start.size))
       if has_file_header(start) {
