@@ -14,11 +14,10 @@ pub fn add_routes(edit router: http.Router<Text>) {
   router.write("DELETE /pieces/:id/channels/:name", delete)
 }
 
-// This serves no ranges, since the channel could be replaced between two of them.
 fn download(caller: SignedIn<Text>, edit out: http.Stream, request: Request, id: Str, name: Str) {
   piece = database.read(request, state => access.visible_piece(state, caller, id))
   file = error.found(piece.channels.get(name)).file
-  resuming.refuse_bare_range(request, "discard the partial download and start again")
+  resuming.check_single_channel(request)
   outcome = downloads.send(piece, http.download("{name}.raw", []), edit out, to => {
     to.set_length(file.size)
     _ = checked_reads.write(file, edit to)

@@ -12,7 +12,7 @@ import ./direction
 import ./downloads { Outcome }
 import ./interleave { Span }
 import ./piece { Piece }
-import ./resuming
+import ./resuming { Address }
 import ./state { database }
 
 pub fn add_routes(edit router: http.Router<Text>) {
@@ -117,10 +117,6 @@ fn download_current(
 ) {
   loop {
     arranged = find_arrangement(caller, request, id, venue)
-    resuming.refuse_bare_range(
-      request,
-      "discard the partial download and start again. One begun at the arrangement's path can be resumed",
-    )
     file = ConcertFile(arranged, container)
     name = download_name(arranged.piece.title, arranged.venue.name, container)
     outcome = send(file, arranged.piece, name, :current, request, edit out)
@@ -174,38 +170,6 @@ const guarding_headers = [
   "x-content-type-options",
 ]
 
-// Whether an address always has the same bytes, or those of the current arrangement.
-type Address = fixed | current
-
-// At a current address, an edit could come between two ranges, which would join into a mix of
-// files. So a range has to give the tag of the one file that it's meant to be a part of.
-fn choose_answer(
-  request: Request,
-  version: http.Version,
-  address: Address,
-) -> http.ConditionalResult {
-  // The answer is the library's, except that a range may get the whole file at a current address.
-  claim if succeeds {
-    any Request.check_preconditions(_, checked) returned usual {
-      checked == some(version) and (result == usual or (address is :current and result is :full))
-    }
-  }
-
-  // There, a part of a file only goes to a request that has sent that file's tag.
-  claim if succeeds and address is :current and result is :partial(_, _) {
-    any Request.header(_, _) returned some(sent) { sent == version.etag() }
-  }
-
-  answer = request.check_preconditions(version)
-  if address is :fixed or answer is not :partial(_, _) | :unsatisfiable { return answer }
-  tag = version.etag()
-  if request.header("if-range") == tag or request.header("if-match") == tag {
-    answer
-  } else {
-    :full
-  }
-}
-
 fn send(
   file: ConcertFile,
   piece: Piece,
@@ -219,7 +183,7 @@ fn send(
   head = download_head(file.container, name)
     .header("etag", version.etag())
     .header("accept-ranges", "bytes")
-  match choose_answer(request, version, address) {
+  match resuming.choose_answer(request, version, address) {
     :full => downloads.send(piece, head, edit out, to => {
       to.set_length(size)
       _ = file.write(Span { from: 0, upto: size }, edit to)
