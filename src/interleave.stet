@@ -5,12 +5,13 @@
 part proofs/interleave
 
 import ./samples { Offset, Width }
+import ./venue { max_outputs }
 
 // What one output plays. An unused output has no samples.
 pub data Track { offset: Offset = 0, sample_count: SampleCount = 0 }
 
 pub type SampleCount = Int where 0 <= it <= 1 << 32
-pub type Tracks = List<Track> where 1 <= it.size <= 1_024
+pub type Tracks = List<Track> where 1 <= it.size <= max_outputs
 
 pub data Layout { width: Width, tracks: Tracks }
 

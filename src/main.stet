@@ -23,7 +23,7 @@ import ./join_code { JoinCode }
 import ./missing_files
 import ./pieces
 import ./pins
-import ./privacy
+import ./proofs/privacy
 import ./refusals
 import ./removals
 import ./sample_files

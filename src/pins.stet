@@ -10,10 +10,14 @@ import ./pin { Pin }
 import ./refusals
 import ./state { database, Unpinnings }
 
+// JSON may take 12 bytes for one character, so 256 pins with the longest names take over 600 KB.
+// This has room for those, and for spacing.
+const max_body = 2 << 20
+
 pub fn add_routes(edit router: http.Router<Text>) {
   router.read("GET /pieces/:id/venues/:venue/pins", show)
   router.write("DELETE /pieces/:id/venues/:venue/pins", delete)
-  router.with(http.Options { max_body: 2 << 20 }, group => {
+  router.with(http.Options { max_body }, group => {
     group.write("PUT /pieces/:id/venues/:venue/pins", replace_all)
   })
 

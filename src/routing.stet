@@ -58,6 +58,9 @@ pub fn route(intended: [Place], outputs: [Place?]) -> List<Size?>? {
   costs = changes_of_direction(intended, speakers)
   prove are_changes(costs, intended, outputs, wired)
   chosen = assignment.assign(costs, speakers.size) else panic("each group has enough speakers")
+
+  // The search only knows costs, and nothing proves that it avoids `out_of_group`. So the claims
+  // above rest on this check, to show that each channel is on a speaker of its own group.
   keeps_groups = every channel, speaker in chosen {
     speakers[speaker].group == intended[channel].group
   }

@@ -8,11 +8,15 @@ import ./listing { Entry, Listing, Wanted }
 import ./state { database, VenueRow }
 import ./venue { Outputs, Venue }
 
+// JSON may take 12 bytes for one character, so 1,024 speakers with the longest names take 1.3 MB.
+// This has room for those, and for spacing.
+const max_body = 2 << 20
+
 pub fn add_routes(edit router: http.Router<Text>) {
   router.read("GET /venues", list)
   router.read("GET /venues/:id", show)
   router.write("DELETE /venues/:id", delete)
-  router.with(http.Options { max_body: 2 << 20 }, group => {
+  router.with(http.Options { max_body }, group => {
     group.write("POST /venues", create)
     group.write("PUT /venues/:id", rewire)
   })

@@ -4,10 +4,10 @@ import error
 import server/http { SignedIn }
 import server/private_rows { Private }
 import server/saved_state { Tx }
-import ./access
-import ./piece { Piece }
-import ./pin { Pin }
-import ./state { State }
+import ../access
+import ../piece { Piece }
+import ../pin { Pin }
+import ../state { State }
 
 type Outcome<T> = found(T) | refused(error.Error)
 
