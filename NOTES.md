@@ -32,6 +32,7 @@ These are the ones that neither SPEC.md nor README.md gives.
   that it gets 429, even with the right code.
 - Any member may both upload pieces and register venues, and sees every venue. Someone else's draft
   gets 404, as if it didn't exist.
+- Published pieces are listed by the bytes of their titles, and a member's own from the oldest.
 - A member may have 300 requests open at once.
 - Closing an account deletes its pieces, even published ones, and its venues. The largest account's
   pieces take seconds to go, and their files take minutes.
@@ -48,12 +49,16 @@ These are the ones that neither SPEC.md nor README.md gives.
 - An upload can't be resumed or sent in parts: one with a `Content-Range` gets 400. One that has a
   `Content-Encoding` such as gzip, or is a multipart form, gets 415.
 - A body that begins as an audio file is refused as soon as that shows, before the check for whole
-  samples.
+  samples, even if it's true samples that happen to begin so. Counting from 0, that means that
+  - bytes 0–3 are `RIFF`, `RF64` or `BW64`, and bytes 8–11 are `WAVE`; or
+  - bytes 0–3 are `FORM`, and bytes 8–11 are `AIFF` or `AIFC`; or
+  - bytes 0–3 are `fLaC` or `caff`.
 - An upload may take 8 hours. One that takes longer gets 503.
 - An upload under a used key is answered once all of it has arrived, and only a bad name or parameter
   is refused sooner. So a repeat gets the first reply even if the disk or the piece is full, or the
   piece has been published or deleted. If the key expires as the repeat arrives, it gets 503.
-- A repeat has to spell its address and parameters as the first request did, in the same order.
+- A repeat has to spell its address and parameters as the first request did, in the same order. A key
+  outlasts a restart, and a refused or unfinished upload doesn't use it up.
 - An upload that would pass the member's quota is refused with 409, once all of it has arrived.
   Members are trusted, so it doesn't count until then.
 - On a full disk an upload gets 507, but a composer can still withdraw a piece and delete channels,
@@ -77,7 +82,10 @@ These are the ones that neither SPEC.md nor README.md gives.
 
 ### Pins
 - A `PUT` of pins is refused with 404, then 403, then 400. A repeat under an `idempotency-key` also
-  gets 404 once the piece is hidden. Of two pins with the same channel or speaker, the later is bad.
+  gets 404 once the piece is hidden.
+- A list with a pin that's broken, or that repeats an earlier one's channel or speaker, gets 400
+  `bad_pin`. That and `broken_pin` give the `channel` of the first such pin.
+- Anyone who can see a piece can list its pins.
 - A `DELETE` of pins gets 404 only if the venue doesn't exist. Its technician gets 204 whatever the
   piece, and anyone else 403. It waits for the disk even if there were none, so its time doesn't tell
   a withdrawn piece from a deleted one.
@@ -90,18 +98,26 @@ These are the ones that neither SPEC.md nor README.md gives.
 - The file starts at offset 0, so silence before the earliest channel is kept.
 - A WAV file names no speaker positions, so that players keep the venue's output order.
 - At an arrangement's `path`, a request for several ranges at once gets the whole file.
+- At `file.raw`, `file.wav` or a single channel, any `Range` but `bytes=0-` gets `cannot_resume`, unless
+  it comes with `If-Range` or `If-Match`. That's also the answer to a `HEAD`, to several ranges, and to
+  a `Range` that makes no sense. It comes after an address's 401, 404 and other 409s, and before any
+  damage is found. A single channel has no `ETag`, and is always sent whole.
 - `file.raw` and `file.wav` have the same `ETag` as the arrangement's `path`. They heed a `Range` only
-  if `If-Range` or `If-Match` is exactly that one tag. With any other that doesn't get 412, even a range
-  past the end gets the whole file. Any other ending gets 404, with or without a token.
-- `cannot_resume` comes after an address's 401, 404 and other 409s, and before any damage is found.
-  It's also the answer to a `HEAD`, to several ranges, and to a `Range` that makes no sense.
+  if `If-Range` or `If-Match` is exactly that one tag. An outdated `If-Match` gets 412. With any other
+  condition that doesn't, even a range past the end gets the whole file. Any other ending gets 404,
+  with or without a token.
+- In a download's full name, the title and the venue's name are each cut to 120 bytes. Then a slash, a
+  backslash, a control character or one that hides text becomes `_`. Where curl's name differs from
+  that, it has `-` and the first six lowercase hex digits of the full name's SHA-256, in UTF-8, before
+  its ending.
 - If a channel is replaced or deleted before a download of `file.raw` or `file.wav` has begun, the
   answer is the file from before the edit, or whatever a new request would get.
 - A download that has begun goes on if its venue or pins are changed or its piece is withdrawn. It
   breaks off if a channel that it still needs is replaced or deleted.
 
 ### Damage
-- A reply names only the first damaged channel that it needs.
+- A reply names only the first damaged channel that it needs, whether that has changed, or its file is
+  missing, short or unreadable. A range reads up to 8 KiB more of each channel that it plays.
 - A range works if each sample that it needs is over 2 MiB from any damage in its own channel. The
   exception is damage from before the channel had checksums, which could be anywhere in it. All of
   that channel fails, until it's uploaded again or its file is restored.

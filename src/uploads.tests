@@ -229,7 +229,7 @@ test "other audio files' headers are refused too, and near misses are stored" {
 const first_marks = ["RIFF", "RF64", "BW64", "FORM", "fLaC", "caff", "RIFX", "riff", "FLAC", "OggS"]
 const second_marks = ["WAVE", "AIFF", "AIFC", "wave", "AVI "]
 
-// The headers that README.md lists, by what they have at byte 0 and at byte 8.
+// The headers that NOTES.md lists, by what they have at byte 0 and at byte 8.
 const headers = [
   ("RIFF", "WAVE"),
   ("RF64", "WAVE"),
