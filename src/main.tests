@@ -1,4 +1,5 @@
 // Tests that cover every route, and find new ones by themselves.
+import fake_net { Network }
 import server/access_test { Customer }
 import server/request_search
 import server/scenarios { anonymous, write }
@@ -39,10 +40,19 @@ test "each route keeps members apart" {
   ])
 }
 
+// A generated offset can make a valid file of many gigabytes, and the search keeps all that it
+// reads. It gives up on a reply after a second, but that only comes if sending takes some time.
+fn with_network_delay(scene: fn()) {
+  with_server(() => {
+    Network.set_faults(fake_net.Faults { ..fake_net.no_faults, max_delay_ms: 1 })
+    scene()
+  })
+}
+
 // This sends thousands of generated requests, and fails if one breaks a rule in state.stet, causes
 // a panic or gets a 500.
 test "no sequence of requests breaks a rule" (seed: request_search.Seed) {
-  request_search.run(with_server, seed, set_up_customer)
+  request_search.run(with_network_delay, seed, set_up_customer)
 }
 
 // This runs in two worlds, and Ann starts her piece in only one. Then Bo and a guest try every
